@@ -1,0 +1,243 @@
+// One move of the routine, as it spreads through the group: who starts when, on whose example, and
+// whether they get it right.
+import ./lawn { Facing, Spot }
+import ./memory { Link, Memory, Mistake, Version }
+
+// Times are in ticks after the count on which the move is due.
+pub type Patience = Int where 1 <= it <= 20
+pub type Luck = Int where 0 <= it < 100
+
+pub type Knowledge = by_heart | remembered(Memory) | nothing
+
+// Someone who is about to do the move.
+pub data Performer {
+  spot: Spot,
+  facing: Facing,
+  knowledge: Knowledge,
+  patience: Patience = 10,  // how long they look for a model before trusting a hazy memory
+  luck: Luck = 99,          // they slip if this is below the risk of what they try
+}
+
+// What someone goes by. A `habit` is a sure memory, and a `guess` is a hazy one.
+pub type Source = heart | habit | guess | model(Size)
+
+pub data Cue { start: Size, source: Source }
+pub data Action { cue: Cue, version: Version }
+
+// `actions` has an item for each of `people`, which is none if they wait.
+pub type Round {
+  pub readonly morning: Size,
+  pub readonly people: List<Performer>,
+  pub readonly actions: List<Action?>,
+}
+  claim @actions.size == @people.size
+  claim every who in 0..@people.size { has_fair_cue(@people, @actions, who) }
+  claim every who in 0..@people.size { has_true_history(@people, @actions, who, @morning) }
+  claim every who in 0..@people.size {
+    (@actions[who] is none) == has_nothing_to_go_by(@people, @actions, who)
+  }
+
+spec fn has_fair_cue(people: [Performer], actions: [Action?], who: Int) -> Bool {
+  action = actions[who] else return true
+  is_fair(action.cue, people, actions, who)
+}
+
+// A learner copies only someone in view who has already started, and otherwise needs a memory.
+// Those who know the move by heart start on the count.
+spec fn is_fair(cue: Cue, people: [Performer], actions: [Action?], who: Int) -> Bool {
+  knowledge = people[who].knowledge
+  match cue.source {
+    :heart => knowledge is :by_heart and cue.start == 0
+    :habit | :guess => knowledge is :remembered(_)
+    :model(model) => knowledge is not :by_heart
+      and model < people.size
+      and is_in_view(people, who, model)
+      and actions[model] is some(example)
+      and example.cue.start < cue.start
+  }
+}
+
+// A mistake is either made afresh, out of an example that was right, and names its maker, or else
+// it has the history of the one that it came from.
+spec fn has_true_history(people: [Performer], actions: [Action?], who: Int, morning: Int) -> Bool {
+  action = actions[who] else return true
+  match action.cue.source {
+    :heart => action.version is :right
+    :habit | :guess => people[who].knowledge is :remembered(kept)
+      and if kept.version is :right {
+        is_right_or_first(action.version, who, morning)
+      } else {
+        action.version == kept.version
+      }
+    :model(model) => model < actions.size
+      and actions[model] is some(example)
+      and match example.version {
+        :right => is_right_or_first(action.version, who, morning)
+        :wrong(seen) => action.version is :wrong(made) and extends(made, seen, who, morning)
+      }
+  }
+}
+
+spec fn is_right_or_first(version: Version, who: Int, morning: Int) -> Bool {
+  :wrong(made) = version else return true
+  made.origin.person == who and made.origin.morning == morning and made.copiers.size == 0
+}
+
+spec fn extends(made: Mistake, seen: Mistake, who: Int, morning: Int) -> Bool {
+  made.origin == seen.origin
+    and made.copiers.last() is some(last)
+    and last.person == who
+    and last.morning == morning
+    and made.copiers == seen.copiers + [last]
+}
+
+spec fn has_nothing_to_go_by(people: [Performer], actions: [Action?], who: Int) -> Bool {
+  people[who].knowledge is :nothing and every other in 0..people.size {
+    actions[other] is none or not is_in_view(people, who, other)
+  }
+}
+
+spec fn is_in_view(people: [Performer], who: Int, other: Int) -> Bool {
+  lawn.is_in_front(people[who].spot, people[who].facing, people[other].spot)
+    and every body in people {
+      not lawn.is_in_the_way(people[who].spot, people[other].spot, body.spot)
+    }
+}
+
+pub fn sees(people: [Performer], who: Size, other: Size) -> Bool {
+  require who < people.size, other < people.size
+  claim result == is_in_view(people, who, other)
+
+  eye = people[who]
+  lawn.can_see(eye.spot, eye.facing, people[other].spot, people.map(person => person.spot))
+}
+
+// Lets people start one at a time, the earliest first, until nobody else can.
+pub fn Round.new(take people: List<Performer>, morning: Size) -> Round {
+  claim result.people == old people and result.morning == morning
+
+  var actions = List<Action?>.filled(people.size, none)
+  while next_to_start(people, actions) is some((who, cue)) {
+    invariant actions.size == people.size
+    invariant every each_one in 0..people.size { has_fair_cue(people, actions, each_one) }
+    invariant every each_one in 0..people.size {
+      has_true_history(people, actions, each_one, morning)
+    }
+
+    version = attempt(people, actions, Link { person: who, morning }, cue.source)
+    actions[who] = Action { cue, version }
+  }
+
+  Round { morning, people, actions }
+}
+
+fn next_to_start(people: [Performer], actions: [Action?]) -> (Size, Cue)? {
+  require actions.size == people.size
+  claim if result is some((who, cue)) {
+    who < people.size and actions[who] is none and is_fair(cue, people, actions, who)
+  }
+
+  claim if result is none {
+    every who in 0..people.size {
+      actions[who] is not none or has_nothing_to_go_by(people, actions, who)
+    }
+  }
+
+  var first: (Size, Cue)? = none
+  for who, action in actions {
+    if action is not none { continue }
+    cue = cue_for(people, actions, who) else continue
+    if first is some((_, earliest)) and earliest.start <= cue.start { continue }
+    first = (who, cue)
+  }
+
+  first
+}
+
+// Someone follows whoever they notice first, of those who start before they would have on their
+// own.
+fn cue_for(people: [Performer], actions: [Action?], who: Size) -> Cue? {
+  require who < people.size, actions.size == people.size
+  claim if result is some(cue) { is_fair(cue, people, actions, who) }
+  claim if result is none { has_nothing_to_go_by(people, actions, who) }
+
+  unaided = unaided_cue(people, who)
+  var best: Cue? = none
+  for other, action in actions {
+    example = action else continue
+    if unaided is some(own) and own.start <= example.cue.start { continue }
+    if not sees(people, who, other) { continue }
+
+    start = example.cue.start + reaction_time(people[who], people[other])
+    if best is some(earliest) and earliest.start <= start { continue }
+    best = Cue { start, source: :model(other) }
+  }
+
+  best else unaided
+}
+
+fn unaided_cue(people: [Performer], who: Size) -> Cue? {
+  match people[who].knowledge {
+    :by_heart => Cue { start: 0, source: :heart }
+    :nothing => none
+    :remembered(kept) if kept.is_sure() and not is_contradicted(people, who, kept) => {
+      Cue { start: 0, source: :habit }
+    }
+    :remembered(_) => Cue { start: people[who].patience, source: :guess }
+  }
+}
+
+// A wrong habit gives way to an experienced member who stands close by, in plain view.
+fn is_contradicted(people: [Performer], who: Size, kept: Memory) -> Bool {
+  if kept.version.is_right() { return false }
+  for other, person in people {
+    if is_close_teacher(people[who], person) and sees(people, who, other) { return true }
+  }
+
+  false
+}
+
+// Close is within two paces, or a knight's move.
+fn is_close_teacher(learner: Performer, model: Performer) -> Bool {
+  model.knowledge is :by_heart and learner.spot.distance_squared(model.spot) <= 5
+}
+
+// A distant model takes much longer to read, so a move tends to pass from neighbor to neighbor. A
+// close teacher is quicker to read than any learner.
+fn reaction_time(learner: Performer, model: Performer) -> Size {
+  claim result >= 1
+
+  distance_squared = learner.spot.distance_squared(model.spot)
+  if model.knowledge is :by_heart { 2 + distance_squared / 6 } else { 3 + distance_squared / 3 }
+}
+
+// The chance in a hundred of getting a right example wrong.
+fn misreading_risk(learner: Performer, model: Performer) -> Int {
+  if is_close_teacher(learner, model) {
+    0
+  } else {
+    1 + learner.spot.distance_squared(model.spot) / 2
+  }
+}
+
+// The chance in a hundred of getting a right memory wrong.
+fn forgetting_risk(kept: Memory) -> Int {
+  if kept.is_sure() { 0 } else { 3 * (memory.sure_strength - kept.strength) }
+}
+
+fn attempt(people: [Performer], actions: [Action?], who: Link, source: Source) -> Version {
+  person = people[who.person]
+  (version, risk) = match source {
+    :heart => return :right
+    :habit | :guess => {
+      :remembered(kept) = person.knowledge else panic("only a memory gives these cues")
+      (kept.version, forgetting_risk(kept))
+    }
+    :model(model) => {
+      example = actions[model] else panic("a model has already started")
+      (example.version.copied_by(who), misreading_risk(person, people[model]))
+    }
+  }
+
+  if version.is_right() and person.luck < risk { :wrong(Mistake { origin: who }) } else { version }
+}
