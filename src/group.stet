@@ -28,9 +28,16 @@ spec fn are_apart(spots: [Spot]) -> Bool {
   }
 }
 
-// The teachers stand in front, by the pond. The learners keep off the edges, so there's always room
-// to put a teacher in front of them.
+// The teachers stand in front, by the pond. The learners keep off the edges, and never stand three
+// abreast, so there's always room to put a teacher just in front of any of them.
 pub fn Formation.new(edit rng: Rng) -> Formation {
+  loop {
+    formation = scatter(edit rng)
+    if not has_three_abreast(formation.spots[teacher_count..]) { return formation }
+  }
+}
+
+fn scatter(edit rng: Rng) -> Formation {
   var spots: List<Spot> = [Spot { x: 2, y: 0 }, Spot { x: 4, y: 0 }, Spot { x: 6, y: 0 }]
   while spots.size < size {
     invariant spots.size <= size and are_apart(spots)
@@ -42,6 +49,12 @@ pub fn Formation.new(edit rng: Rng) -> Formation {
   }
 
   Formation { spots }
+}
+
+fn has_three_abreast(spots: [Spot]) -> Bool {
+  spots.any(middle => [Facing.north, Facing.east].any(line => {
+    [line, line.opposite()].all(toward => middle.next(toward) is some(beside) and spots.has(beside))
+  }))
 }
 
 // Takes a teacher to the next free spot in that direction, if there is one.

@@ -7,9 +7,14 @@ fn formation_for(seed: Int) -> Formation {
 
 expect names.size == size and Set.of(names.map(each_name => each_name[0])).size == size
 
-test "the edges are left free for the teachers" (seed: Int) {
-  for spot in formation_for(seed).spots[teacher_count..] {
-    expect Facing.all.all(toward => spot.next(toward) is not none)
+test "there's room for a teacher just in front of every learner, on every side" (seed: Int) {
+  learners = copy formation_for(seed).spots[teacher_count..]
+  for spot in learners {
+    for toward in Facing.all {
+      ahead = spot.next(toward) else panic("a learner is on the edge")
+      places = [some(ahead), ahead.next(toward.left()), ahead.next(toward.right())]
+      expect places.any(place => place is some(free) and not learners.has(free))
+    }
   }
 }
 

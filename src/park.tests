@@ -1,0 +1,163 @@
+import ./lawn { Spot }
+import ./memory { Link }
+
+// A morning, and the walks that the teachers take before it.
+data Plan { walks: List<(Teacher, Facing)> }
+
+// Follows a mistake back through what really happened, without reading the history that it carries.
+// Returns where it began, and then everyone who copied it on the way here.
+fn retrace(mornings: [Morning], count: Count, start: Link) -> List<Link> {
+  var links = List<Link>(), at = start
+  loop {
+    this_round = mornings[at.morning - 1][count]
+    done = this_round.actions[at.person] else panic("they didn't move")
+    expect done.version is :wrong(_)
+
+    if done.cue.source is :model(model) {
+      links.insert(0, at)
+      if this_round.actions[model]?.version == :right { return links }
+      at = Link { ..at, person: model }
+    } else if remembers_it_wrong(this_round.people[at.person]) {
+      // Go back to the morning on which they took it to heart.
+      while remembers_it_wrong(mornings[at.morning - 1][count].people[at.person]) {
+        at.morning -= 1
+      }
+    } else {
+      return [at] + links
+    }
+  }
+}
+
+fn remembers_it_wrong(person: Performer) -> Bool {
+  person.knowledge is :remembered(kept) and kept.version is :wrong(_)
+}
+
+fn play(edit park: Park, plans: [Plan]) -> List<Morning> {
+  plans.map(plan => {
+    for (teacher, toward) in plan.walks { park.move_teacher(teacher, toward) }
+    park.practice()
+  })
+}
+
+fn unattended(mornings: Size) -> List<Plan> { List.filled(mornings, Plan { walks: [] }) }
+
+fn check_histories(mornings: [Morning]) {
+  for index, morning in mornings {
+    for count, this_round in morning {
+      for person, action in this_round.actions {
+        some(:wrong(mistake)) = action?.version else continue
+        expect [mistake.origin] + mistake.copiers
+          == retrace(mornings, count, Link { person, morning: index + 1 })
+      }
+    }
+  }
+}
+
+test "every mistake's history is what really happened" (seed: Int, plans: List<Plan>) {
+  set_time_limit(120s)
+  var park = Park(seed)
+  check_histories(play(edit park, plans.first_items(5)))
+}
+
+test "histories stay true over a long season" {
+  var park = Park(each(1..=4)), rng = random.new(7)
+  plans = List.filled_by(40, _ => Plan {
+    walks: List.filled_by(9, _ => (Teacher(rng.below(3)), Facing.all[rng.below(4)])),
+  })
+
+  mornings = play(edit park, plans)
+  check_histories(mornings)
+  expect mornings.any(morning => morning.any(this_round => this_round.actions.any(action => {
+    action?.version is some(:wrong(mistake)) and mistake.copiers.size >= 2
+  })))
+}
+
+test "each round starts from where people stand, how they last turned and what they knew" (
+  seed: Int,
+  plan: Plan,
+) {
+  set_time_limit(120s)
+  var park = Park(seed)
+  _ = play(edit park, [plan])
+  before = copy park
+  morning = park.practice()
+
+  for person in 0..group.size {
+    var facing = Facing.north
+    for count, this_round in morning {
+      (performer, action) = (this_round.people[person], this_round.actions[person])
+      expect performer.spot == park.formation.spots[person] and performer.facing == facing
+      expect performer.knowledge == before.knowledge(person, count)
+      if person < 3 { expect action?.version == :right and action?.cue.start == 0 }
+      if action is none { expect park.knowledge(person, count) is :nothing }
+      if park.routine[count] is :turn(toward) and action is some(done) {
+        facing = if done.version is :right { toward } else { toward.right().right() }
+      }
+    }
+  }
+}
+
+test "when a turn puts the learners in front, they lead or they wait" {
+  var park = Park(each(1..=5))
+  morning = park.practice()
+  expect morning[0].actions.all(action => action is not none)
+
+  // After two turns, the teachers by the pond are behind everyone who has kept up.
+  for this_round in morning[6..9] {
+    for person, action in this_round.actions {
+      if this_round.people[person].facing is :south and action?.cue.source is some(:model(model)) {
+        expect not group.is_teacher(model)
+      }
+    }
+  }
+
+  expect morning[6..9].any(this_round => this_round.actions.any(action => action is none))
+}
+
+test "left alone, the group learns slowly, and learns some mistakes too" {
+  var park = Park(each(1..=5))
+  _ = play(edit park, unattended(2))
+  expect park.progress() == Progress { right: 0, wrong: 0 }
+  _ = play(edit park, unattended(10))
+  expect park.progress().right > moves_to_learn / 2 and park.progress().wrong > 0
+}
+
+fn Park.send(edit self, teacher: Teacher, goal: Spot) {
+  var rng = random.new(0)
+  while @formation.spots[teacher] != goal { @move_teacher(teacher, Facing.all[rng.below(4)]) }
+}
+
+// Does as a patient viewer would: finds the first move that someone hasn't got, and puts a teacher
+// right in front of them for it.
+fn Park.coach(edit self, last: Morning) {
+  for count, this_round in last {
+    for person in group.teacher_count..group.size {
+      if @knowledge(person, count) is :remembered(kept)
+          and kept.is_sure()
+          and kept.version is :right {
+        continue
+      }
+
+      pupil = this_round.people[person]
+      ahead = pupil.spot.next(pupil.facing) else panic("learners keep off the edges")
+      spots = [some(ahead), ahead.next(pupil.facing.left()), ahead.next(pupil.facing.right())]
+      for spot in spots.filter_map(found => found) {
+        if @formation.spots[..group.teacher_count].has(spot) { return }
+        if not @formation.spots.has(spot) {
+          return @send(@mornings_done % group.teacher_count, spot)
+        }
+      }
+
+      panic("{group.name(person)} is boxed in")
+    }
+  }
+}
+
+test "a patient viewer can teach everyone the whole routine, even after habits have set" {
+  var park = Park(each(1..=20))
+  _ = play(edit park, unattended(12))
+  while park.progress().right < moves_to_learn {
+    expect park.mornings_done < 300
+    park.coach(park.practice())
+  }
+}
