@@ -56,6 +56,17 @@ pub fn Park.move_teacher(edit self, teacher: Teacher, toward: Facing) {
   @formation.move_teacher(teacher, toward)
 }
 
+// How a move would spread if everyone faced this way, and no learner remembered it.
+pub fn Park.preview(self, facing: Facing) -> Round {
+  performers = List.filled_by(group.size, person => Performer {
+    spot: @formation.spots[person],
+    facing,
+    knowledge: if group.is_teacher(person) { :by_heart } else { :nothing },
+  })
+
+  Round(performers, @mornings_done + 1)
+}
+
 // Goes through the routine once. Everyone learns from what they do.
 pub fn Park.practice(edit self) -> Morning {
   claim @formation == old @formation

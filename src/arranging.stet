@@ -1,0 +1,54 @@
+// The screen between mornings, where the viewer moves the teachers.
+import extra/term_ui as ui
+import extra/tui { Key }
+import ./app { App }
+import ./group
+import ./lawn { Facing }
+import ./page { Page }
+import ./palette
+import ./park { Park }
+import ./scene { Figure, Scene }
+
+const arrows: [(Key, Facing); 4] = [(:up, :north), (:right, :east), (:down, :south), (:left, :west)]
+
+pub fn handle_keys(edit app: App) {
+  for (key, toward) in arrows {
+    if ui.is_pressed(key) { app.move_teacher(toward) }
+  }
+
+  if ui.is_pressed(:tab) { app.next_teacher() }
+  if ui.is_pressed(:char('t')) { app.turn_preview() }
+}
+
+pub fn describe(app: App) -> Page {
+  reaches = Facing.all.map(facing => "{facing.landmark} {reach(app.park, facing)}").join(", ")
+  Page {
+    heading: "Before morning {app.park.mornings_done + 1}",
+    caption: "Placing {group.name(app.teacher)}. If everyone faced the {app.preview.landmark}, "
+      + "a new move would spread like this.",
+    scene: preview(app),
+    story: [
+      "Mei, Noor and Otto know the routine by heart. The rest copy whoever they see.",
+      "Learners that a new move would reach: {reaches}.",
+    ],
+    keys: [("arrows", "move"), ("tab", "teacher"), ("t", "turn")],
+  }
+}
+
+// How many learners would get a move from a teacher, at first or second hand.
+fn reach(park: Park, facing: Facing) -> Int {
+  park.preview(facing).actions[group.teacher_count..].count(action => action is not none)
+}
+
+fn preview(app: App) -> Scene {
+  round = app.park.preview(app.preview)
+  figures = List.filled_by(group.size, person => Figure {
+    person,
+    spot: round.people[person].spot,
+    facing: app.preview,
+    color: palette.hesitation(round.actions[person]?.cue.start).color,
+    is_waiting: round.actions[person] is none,
+  })
+
+  Scene { figures, selected: app.teacher }
+}

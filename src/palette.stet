@@ -1,0 +1,26 @@
+// The colors that mean something.
+import extra/tui { Color }
+
+pub const night: Color = :rgb(18, 18, 24)
+pub const ink: Color = :rgb(215, 215, 205)
+pub const faint: Color = :rgb(135, 140, 145)
+pub const teacher: Color = :rgb(255, 255, 255)
+pub const mistake: Color = :rgb(255, 110, 230)
+
+pub table Hesitation | color: Color        | title: Str {
+  on_time            | :rgb(120, 235, 200) | "on time"
+  a_moment           | :rgb(185, 230, 110) | "a moment late"
+  unsure             | :rgb(255, 210, 80)  | "unsure"
+  far_behind         | :rgb(255, 120, 70)  | "far behind"
+  waiting            | :rgb(130, 160, 255) | "? waiting"
+}
+
+// `start` is how many ticks late someone is, or none if they don't move at all.
+pub fn hesitation(start: Size?) -> Hesitation {
+  match start else return :waiting {
+    0 => :on_time
+    1..=6 => :a_moment
+    7..=13 => :unsure
+    else => :far_behind
+  }
+}

@@ -1,0 +1,185 @@
+// Paints the park from above, at whatever size there's room for.
+import extra/tui { Color, Frame, Style }
+import ./group { Person }
+import ./lawn { Facing, Spot }
+import ./palette
+
+// Three rows of five characters. An o stands for the head, and a # for the initial on the chest.
+// The legs are left out where there's no room for them.
+pub type Posture = [Text; 3]
+
+pub const standing: Posture = ["  o  ", ` /#\ `, " | | "]
+
+pub data Figure {
+  person: Person,
+  spot: Spot,
+  facing: Facing,
+  color: Color,
+  posture: Posture = standing,
+  is_waiting: Bool = false,
+}
+
+pub data Scene {
+  figures: List<Figure>,
+  selected: Person? = none,
+  daylight: F64 = 0.0,  // from 0, before dawn, to 1
+}
+
+// The smallest frame in which the figures don't overlap.
+pub const min_columns = lawn.columns * 5 + 4
+pub const min_rows = lawn.rows * 2 + 2
+
+// Where the lawn is in a frame, and the size of each spot, in cells.
+data Layout { left: Int, top: Int, spot_width: Int, spot_height: Int }
+
+fn Layout.new(frame: Frame) -> Layout {
+  spot_height = ((frame.rows - 2) / lawn.rows).clamp(2, 6)
+
+  // A cell is about twice as tall as it's wide, and sight lines look right if spots are square.
+  spot_width = ((frame.columns - 4) / lawn.columns).clamp(5, 2 * spot_height + 2)
+  Layout {
+    left: (frame.columns - spot_width * lawn.columns) / 2,
+    top: (frame.rows - spot_height * lawn.rows) / 2,
+    spot_width,
+    spot_height,
+  }
+}
+
+fn Layout.right(self) -> Int { @left + @spot_width * lawn.columns }
+
+fn Layout.bottom(self) -> Int { @top + @spot_height * lawn.rows }
+
+// The cell of the chest of whoever stands there.
+fn Layout.center(self, spot: Spot) -> (Int, Int) {
+  (@left + spot.x * @spot_width + @spot_width / 2, @top + spot.y * @spot_height + @spot_height / 2)
+}
+
+fn Layout.spot_at(self, column: Int, row: Int) -> Spot? {
+  Spot {
+    x: try lawn.Column.of((column - @left).floor_div(@spot_width)),
+    y: try lawn.Row.of((row - @top).floor_div(@spot_height)),
+  }
+}
+
+pub fn Scene.draw(self, edit frame: Frame) {
+  layout = Layout(frame)
+  for row in 0..frame.rows {
+    for column in 0..frame.columns {
+      (glyph, color) = @scenery(layout, column, row)
+      @paint(edit frame, layout, column, row, glyph, Style { color })
+    }
+  }
+
+  @draw_landmarks(edit frame, layout)
+  for figure in @figures { @draw_figure(edit frame, layout, figure) }
+}
+
+// Writes on the ground, without changing its color.
+fn Scene.paint(
+  self,
+  edit frame: Frame,
+  layout: Layout,
+  column: Int,
+  row: Int,
+  text: Str,
+  style: Style,
+) {
+  for offset, char in text.char_list() {
+    background = if style.reverse { palette.night } else { @ground(layout, column + offset, row) }
+    frame.put(column + offset, row, "{char}", Style { ..style, background })
+  }
+}
+
+fn Scene.ground(self, layout: Layout, column: Int, row: Int) -> Color {
+  if row < layout.top { return @lit((18, 34, 66), (34, 70, 112)) }
+  if row >= layout.bottom() { return @lit((44, 40, 38), (74, 64, 52)) }
+  if column < layout.left { return @lit((8, 24, 20), (12, 38, 24)) }
+  spot = layout.spot_at(column, row) else return @lit((84, 48, 76), (176, 96, 48))
+  if @selected is some(person) and @figures[person].spot == spot { return :rgb(66, 84, 74) }
+  @lit((20, 34, 32), (26, 48, 32))
+}
+
+// Blends the color that something has before dawn with the one that it has in the sun.
+fn Scene.lit(self, dark: (Int, Int, Int), bright: (Int, Int, Int)) -> Color {
+  :rgb(@blend(dark.0, bright.0), @blend(dark.1, bright.1), @blend(dark.2, bright.2))
+}
+
+fn Scene.blend(self, dark: Int, bright: Int) -> u8 {
+  u8((F64(dark) + F64(bright - dark) * @daylight).to_int_clamped(0, 255))
+}
+
+fn Scene.scenery(self, layout: Layout, column: Int, row: Int) -> (Str, Color) {
+  grain = (column * column * 7 + row * row * 13 + column * row * 5 + column * 3 + row) % 31
+  if row < layout.top {
+    return (if grain < 8 { "~" } else { " " }, :rgb(84, 130, 180))
+  }
+
+  if row >= layout.bottom() {
+    return (if grain < 6 { "." } else { " " }, :rgb(125, 112, 96))
+  }
+
+  if column < layout.left {
+    return (if (column + row) % 2 == 0 { "♠" } else { " " }, :rgb(44, 104, 68))
+  }
+
+  if column >= layout.right() { return (" ", :usual) }
+
+  // A tuft of grass beside someone would look like part of them.
+  has_tuft = grain == 4 and not @figures.any(figure => layout.spot_at(column, row) == figure.spot)
+  (if has_tuft { "," } else { " " }, :rgb(52, 84, 58))
+}
+
+fn Scene.draw_landmarks(self, edit frame: Frame, layout: Layout) {
+  style = Style { color: palette.ink }
+  middle = (layout.left + layout.right()) / 2
+  @paint(edit frame, layout, middle - 3, layout.top - 1, " {Facing.north.landmark} ", style)
+  @paint(edit frame, layout, middle - 5, layout.bottom(), "╥╥ {Facing.south.landmark} ╥╥", style)
+  for (facing, column) in [(Facing.west, layout.left - 2), (Facing.east, layout.right() + 1)] {
+    top = (layout.top + layout.bottom() - facing.landmark.size) / 2
+    for offset, letter in facing.landmark.char_list() {
+      @paint(edit frame, layout, column, top + offset, "{letter}", style)
+    }
+  }
+
+  height = layout.bottom() - 1 - layout.top
+  climbed = (@daylight * F64(height)).to_int_clamped(0, height)
+  sun = Style { color: :rgb(255, 225, 120), bold: true }
+  @paint(edit frame, layout, layout.right(), layout.bottom() - 1 - climbed, "●", sun)
+}
+
+pub table arrow(facing: Facing) -> Str {
+  :north => "▲"
+  :east  => "►"
+  :south => "▼"
+  :west  => "◄"
+}
+
+fn Scene.draw_figure(self, edit frame: Frame, layout: Layout, figure: Figure) {
+  (column, row) = layout.center(figure.spot)
+  limbs = Style { color: figure.color, bold: true }
+
+  // The teachers wear white.
+  chest = if group.is_teacher(figure.person) {
+    Style { color: palette.teacher, bold: true, reverse: true }
+  } else {
+    limbs
+  }
+
+  for down, line in figure.posture[..if layout.spot_height >= 4 { 3 } else { 2 }] {
+    for across, char in line.char_list() {
+      (glyph, style) = match char {
+        ' ' => continue
+        'o' => ("{arrow(figure.facing)}", limbs)
+        '#' => ("{group.name(figure.person)[..1]}", chest)
+        else => ("{char}", limbs)
+      }
+
+      @paint(edit frame, layout, column - 2 + across, row - 1 + down, glyph, style)
+    }
+  }
+
+  if figure.is_waiting { @paint(edit frame, layout, column + 2, row - 1, "?", limbs) }
+  if @selected == figure.person {
+    @paint(edit frame, layout, column - 2, row - 1, "»", Style { color: palette.teacher })
+  }
+}

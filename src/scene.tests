@@ -1,0 +1,31 @@
+fn picture(scene: Scene, columns: Int, rows: Int) -> List<Text> {
+  var frame = Frame.new((columns, rows))
+  scene.draw(edit frame)
+  frame.text().lines().map(line => "{line}")
+}
+
+fn full_corner() -> Scene {
+  Scene {
+    figures: List.filled_by(group.size, person => Figure {
+      person,
+      spot: Spot { x: 4 + person % 5, y: 2 + person / 5 },
+      facing: :east,
+      color: palette.ink,
+    }),
+  }
+}
+
+test "everyone can be seen in a crowd, even in the smallest frame" {
+  text = picture(full_corner(), min_columns, min_rows).join("\n")
+  expect text.count("►") == group.size and text.contains("pond") and text.contains("gate")
+  for person in 0..group.size { expect text.contains("/{group.name(person)[..1]}\\") }
+}
+
+test "figures have legs when there's room" {
+  expect picture(full_corner(), 80, 22).join("\n").count("| |") == group.size
+  expect picture(full_corner(), 80, 21).join("\n").count("| |") == 0
+}
+
+test "a frame of any size can be drawn on" {
+  expect picture(full_corner(), each(0, 1, 30, 200), each(0, 1, 9, 70)) succeeds
+}
