@@ -1,0 +1,109 @@
+// A morning that has been worked out, played back tick by tick.
+import ./park { Morning }
+import ./round { Round }
+import ./routine { Count }
+
+// Each person takes this long to ease into a move, or out of it.
+pub const easing_ticks = 3
+
+// Everyone holds the move until the last to start has held it for this long.
+const holding_ticks = 9
+const resting_ticks = 3
+
+// Even if nobody is late, a move is given time to show that some are waiting.
+const shortest_spread = 5
+
+pub type Phase = still | easing_in | holding | easing_out | finished
+
+// Where someone is in a move, `tick` ticks after the count.
+pub fn phase(round: Round, person: Size, tick: Size) -> Phase {
+  require person < round.people.size
+  claim (result is not :still)
+    == (round.actions[person] is some(action) and action.cue.start <= tick)
+
+  action = round.actions[person] else return :still
+  if tick < action.cue.start { return :still }
+  if tick < action.cue.start + easing_ticks { return :easing_in }
+  release = release_tick(round)
+  if tick < release {
+    :holding
+  } else if tick < release + easing_ticks {
+    :easing_out
+  } else {
+    :finished
+  }
+}
+
+// Nobody is shown moving unless their model was already moving a tick earlier.
+pub proof fn nobody_is_shown_moving_first(round: Round, person: Size, model: Size, tick: Size) {
+  require person < round.people.size
+  require round.actions[person] is some(action) and action.cue.source == :model(model)
+  claim if phase(round, person, tick) is not :still {
+    tick > 0 and phase(round, model, tick - 1) is not :still
+  }
+}
+
+fn release_tick(round: Round) -> Size {
+  var last_start: Size = shortest_spread
+  for action in round.actions {
+    if action is some(done) { last_start = max(last_start, done.cue.start) }
+  }
+
+  last_start + easing_ticks + holding_ticks
+}
+
+pub table Speed | tick_time: Duration | title: Str {
+  slow          | 180ms               | "half speed"
+  normal        | 90ms                | ""
+  brisk         | 45ms                | "double speed"
+  racing        | 18ms                | "five times speed"
+}
+
+pub table Speed.faster(self) -> Speed {
+  :slow             => :normal
+  :normal           => :brisk
+  :brisk or :racing => :racing
+}
+
+pub table Speed.slower(self) -> Speed {
+  :slow or :normal => :slow
+  :brisk           => :normal
+  :racing          => :brisk
+}
+
+pub type Playback {
+  pub readonly morning: Morning,
+  pub readonly count: Count = 0,
+  pub readonly tick: Size = 0,
+  pub is_paused: Bool = false,
+}
+
+pub fn Playback.new(take morning: Morning) -> Playback { Playback { morning } }
+
+pub fn Playback.round(self) -> read Round { @morning[@count] }
+
+fn Playback.ticks_in_round(self) -> Size { release_tick(@round()) + easing_ticks + resting_ticks }
+
+// How much of the morning has gone, from 0 to 1.
+pub fn Playback.fraction(self) -> F64 {
+  (F64(@count) + F64(@tick) / F64(@ticks_in_round())) / F64(routine.length)
+}
+
+// Returns false if the morning is over.
+pub fn Playback.advance(edit self) -> Bool {
+  if @tick + 1 < @ticks_in_round() {
+    @tick += 1
+  } else {
+    @count = Count.of(@count + 1) else return false
+    @tick = 0
+  }
+
+  true
+}
+
+// Goes forward or back by some moves, if the routine has that many. While paused, it goes to the
+// moment when everyone is holding the move, since there's nothing to see at its start.
+pub fn Playback.jump(edit self, moves: Int) {
+  @count = Count.of(@count + moves) else @count
+  @tick = if @is_paused { release_tick(@round()) - 1 } else { 0 }
+}
