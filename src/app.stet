@@ -1,20 +1,56 @@
 // What the viewer is looking at, and what they can do. This module knows nothing about the screen.
 import ./group { Teacher }
 import ./lawn { Facing }
-import ./park { Park }
+import ./park { Morning, Park }
+import ./playback { Playback, Speed }
 import ./routine
+
+pub type Mode = arranging | watching(Playback)
 
 pub type App {
   pub readonly seed: Int,
   pub readonly park: Park,
+  pub readonly last_morning: Morning? = none,
+  pub readonly mode: Mode = :arranging,
   pub readonly teacher: Teacher = 0,                      // the one that the arrows move
   pub readonly preview: Facing = routine.opening_facing,  // how the group faces between mornings
+  pub speed: Speed = :normal,
 }
 
 pub fn App.new(seed: Int) -> App { App { seed, park: Park(seed) } }
 
 pub fn App.next_teacher(edit self) { @teacher = (@teacher + 1) % group.teacher_count }
 
-pub fn App.move_teacher(edit self, toward: Facing) { @park.move_teacher(@teacher, toward) }
+pub fn App.move_teacher(edit self, toward: Facing) {
+  claim if old @mode is not :arranging { @park.formation == old @park.formation }
+
+  if @mode is :arranging { @park.move_teacher(@teacher, toward) }
+}
 
 pub fn App.turn_preview(edit self) { @preview = @preview.right() }
+
+// The whole morning is worked out at once, so skipping it or replaying it changes nothing.
+pub fn App.begin_morning(edit self) {
+  @last_morning = @park.practice()
+  @replay()
+}
+
+pub fn App.replay(edit self) {
+  if @last_morning is some(morning) { @mode = :watching(Playback(morning)) }
+}
+
+pub fn App.go_back(edit self) { @mode = :arranging }
+
+pub fn App.is_playing(self) -> Bool { @mode is :watching(playback) and not playback.is_paused }
+
+pub fn App.advance(edit self) {
+  if edit @mode is :watching(playback) and not playback.advance() { @go_back() }
+}
+
+pub fn App.pause_or_resume(edit self) {
+  if edit @mode is :watching(playback) { playback.is_paused = not playback.is_paused }
+}
+
+pub fn App.jump(edit self, moves: Int) {
+  if edit @mode is :watching(playback) { playback.jump(moves) }
+}

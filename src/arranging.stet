@@ -18,10 +18,20 @@ pub fn handle_keys(edit app: App) {
 
   if ui.is_pressed(:tab) { app.next_teacher() }
   if ui.is_pressed(:char('t')) { app.turn_preview() }
+  if ui.is_pressed(:char('r')) { app.replay() }
+  if ui.is_pressed(:char(' ')) { app.begin_morning() }
 }
 
 pub fn describe(app: App) -> Page {
   reaches = Facing.all.map(facing => "{facing.landmark} {reach(app.park, facing)}").join(", ")
+  var keys: List<(Text, Text)> = [
+    ("space", "begin"),
+    ("arrows", "move"),
+    ("tab", "teacher"),
+    ("t", "turn"),
+  ]
+  if app.last_morning is not none { keys.push(("r", "replay")) }
+
   Page {
     heading: "Before morning {app.park.mornings_done + 1}",
     caption: "Placing {group.name(app.teacher)}. If everyone faced the {app.preview.landmark}, "
@@ -31,7 +41,7 @@ pub fn describe(app: App) -> Page {
       "Mei, Noor and Otto know the routine by heart. The rest copy whoever they see.",
       "Learners that a new move would reach: {reaches}.",
     ],
-    keys: [("arrows", "move"), ("tab", "teacher"), ("t", "turn")],
+    keys,
   }
 }
 

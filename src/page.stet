@@ -46,6 +46,7 @@ fn legend() {
     runs.push(Run { text: "■ {level.title}  ", style: Style { ..plain, color: level.color } })
   }
 
+  runs.push(Run { text: "■ ! mistake", style: Style { ..plain, color: palette.mistake } })
   ui.styled_text(runs, wraps: false)
 }
 

@@ -16,7 +16,9 @@ pub data Figure {
   facing: Facing,
   color: Color,
   posture: Posture = standing,
+  shift: (Int, Int) = (0, 0),  // how many columns and rows a step has taken them
   is_waiting: Bool = false,
+  is_mistaken: Bool = false,
 }
 
 pub data Scene {
@@ -155,12 +157,14 @@ pub table arrow(facing: Facing) -> Str {
 }
 
 fn Scene.draw_figure(self, edit frame: Frame, layout: Layout, figure: Figure) {
-  (column, row) = layout.center(figure.spot)
+  center = layout.center(figure.spot)
+  (column, row) = (center.0 + figure.shift.0, center.1 + figure.shift.1)
   limbs = Style { color: figure.color, bold: true }
 
-  // The teachers wear white.
   chest = if group.is_teacher(figure.person) {
     Style { color: palette.teacher, bold: true, reverse: true }
+  } else if figure.is_mistaken {
+    Style { color: palette.mistake, bold: true, reverse: true }
   } else {
     limbs
   }
@@ -179,6 +183,10 @@ fn Scene.draw_figure(self, edit frame: Frame, layout: Layout, figure: Figure) {
   }
 
   if figure.is_waiting { @paint(edit frame, layout, column + 2, row - 1, "?", limbs) }
+  if figure.is_mistaken {
+    @paint(edit frame, layout, column + 2, row - 1, "!", Style { ..limbs, color: palette.mistake })
+  }
+
   if @selected == figure.person {
     @paint(edit frame, layout, column - 2, row - 1, "»", Style { color: palette.teacher })
   }

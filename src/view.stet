@@ -2,10 +2,20 @@
 import extra/term_ui as ui
 import ./app { App }
 import ./arranging
+import ./watching
 
 // This runs again after every key or timer, so the state changes only inside a handler.
 pub fn show(edit app: App) {
-  arranging.handle_keys(edit app)
+  match app.mode {
+    :arranging => arranging.handle_keys(edit app)
+    :watching(_) => watching.handle_keys(edit app)
+  }
+
   if ui.is_pressed(:char('q')) { ui.quit() }
-  arranging.describe(app).show(app.seed)
+  page = match app.mode {
+    :arranging => arranging.describe(app)
+    :watching(playback) => watching.describe(app, playback)
+  }
+
+  page.show(app.seed)
 }

@@ -18,6 +18,16 @@ fn Viewer.press(edit self, keys: Str) -> Text {
   @session.render((edit provider) => with ui.View = edit provider { show(edit @app) }).text()
 }
 
+// Lets time pass, a frame at a time, and returns the text on the screen.
+fn Viewer.wait(edit self, time: Duration) -> Text {
+  for _ in 0..time.ms() / 90 {
+    @session.advance(90ms)
+    _ = @press("")
+  }
+
+  @press("")
+}
+
 test "the arrows move the chosen teacher" {
   var viewer = Viewer()
   expect viewer.press("").contains("Placing Mei")
@@ -37,4 +47,28 @@ test "the preview shows that nobody can follow teachers who are behind them" {
 test "a small terminal is told what's needed" {
   var viewer = Viewer(size: (48, 10))
   expect viewer.press("").contains("needs 49 columns and 19 rows")
+}
+
+test "a morning plays to its end, and then the teachers can be moved again" {
+  var viewer = Viewer()
+  expect viewer.press(" ").contains("Move 1 of 13")
+  expect viewer.wait(3s).contains("Move 2 of 13")
+  expect viewer.wait(50s).contains("Before morning 2")
+}
+
+test "a paused morning stands still, and the arrows go through its moves" {
+  var viewer = Viewer()
+  screen = viewer.press("  {right}{right}{right}{left}")
+  expect screen.contains("paused") and screen.contains("Move 3 of 13: Turn to the")
+  expect viewer.wait(2s) == screen
+  expect viewer.app.park.formation == Viewer().app.park.formation
+}
+
+test "skipping or replaying a morning doesn't change what's learned" {
+  var skipper = Viewer(), watcher = Viewer()
+  _ = skipper.press("r \r")
+  expect watcher.press(" +\rr").contains("Morning 1, double speed")
+  _ = watcher.wait(1s)
+  expect skipper.press(" \r") == watcher.press("\r \r")
+  expect skipper.app.last_morning == watcher.app.last_morning
 }

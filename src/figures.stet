@@ -1,0 +1,82 @@
+// How someone looks at a moment of a move.
+import ./group { Person }
+import ./lawn { Facing }
+import ./palette
+import ./playback { Phase }
+import ./round { Round }
+import ./routine { Move, Step }
+import ./scene { Figure, Posture }
+
+// By this tick, it's plain that someone who is waiting isn't just a moment late.
+const waiting_shows_at = 4
+
+const easing: Posture = ["  o  ", " -#- ", " | | "]
+
+table posture(move: Move) -> Posture {
+  :step(_)         => ["  o  ", " <#> ", ` / \ `]
+  :turn(_)         => ["  o  ", " ╭#╯ ", "  X  "]
+  :pause(:sun)     => [` \o/ `, "  #  ", ` / \ `]
+  :pause(:buckets) => ["  o  ", "┬─#─┬", " < > "]
+  :pause(:moon)    => [" (o) ", "  #  ", "  |> "]
+  :pause(:dough)   => ["  o  ", " (#) ", " < > "]
+  :pause(:ferry)   => [` \o  `, `  #\ `, " /|  "]
+  :pause(:tea)     => ["  o/ ", " /#  ", `  |\ `]
+}
+
+fn heading(step: Step, facing: Facing) -> Facing {
+  match step {
+    :forward => facing
+    :back => facing.opposite()
+    :left => facing.left()
+    :right => facing.right()
+  }
+}
+
+// Shows `person` `tick` ticks into a round, in which the routine calls for `move`.
+pub fn during(round: Round, move: Move, person: Person, tick: Size) -> Figure {
+  performer = round.people[person]
+  at_rest = Figure {
+    person,
+    spot: performer.spot,
+    facing: performer.facing,
+    color: palette.hesitation(tick).color,
+  }
+
+  action = round.actions[person] else {
+    if tick < waiting_shows_at { return at_rest }
+    return Figure { ..at_rest, color: palette.hesitation(none).color, is_waiting: true }
+  }
+
+  phase = playback.phase(round, person, tick)
+  if phase is :still { return at_rest }
+
+  started = Figure {
+    ..at_rest,
+    color: palette.hesitation(action.cue.start).color,
+    is_mistaken: not action.version.is_right(),
+  }
+
+  making(started, if started.is_mistaken { move.mistaken() } else { move }, phase)
+}
+
+pub fn making(take figure: Figure, move: Move, phase: Phase) -> Figure {
+  (stance, reach) = match phase {
+    :still | :finished => (scene.standing, 0)
+    :easing_in | :easing_out => (easing, 1)
+    :holding => (posture(move), 2)
+  }
+
+  var shift = (0, 0)
+  if move is :step(step) {
+    toward = heading(step, figure.facing)
+    shift = (toward.dx * reach, toward.dy * reach / 2)
+  }
+
+  facing = if phase is :still | :easing_in {
+    figure.facing
+  } else {
+    move.facing_after(figure.facing)
+  }
+
+  Figure { ..figure, posture: stance, shift, facing }
+}

@@ -1,0 +1,50 @@
+import ./lawn { Spot }
+import ./park { Park }
+import ./routine { Pose }
+
+fn facing_east() -> Figure {
+  Figure { person: 0, spot: Spot { x: 1, y: 1 }, facing: :east, color: palette.ink }
+}
+
+test "a step is taken from the way that someone faces, and comes back" {
+  expect making(facing_east(), :step(:forward), :holding).shift == (2, 0)
+  expect making(facing_east(), :step(:left), :holding).shift == (0, -1)
+  expect making(facing_east(), :step(:left), :finished) == facing_east()
+}
+
+test "a mistake can be told from the move, even without legs" {
+  move = each(
+    Step.all.map(step => Move.step(step))
+      + Pose.all.map(pose => Move.pause(pose))
+      + [Move.turn(:north)]
+  )
+  right = making(facing_east(), move, :holding)
+  wrong = making(facing_east(), move.mistaken(), :holding)
+  expect right.posture[..2] != wrong.posture[..2]
+    or right.shift != wrong.shift
+    or right.facing != wrong.facing
+}
+
+test "a figure stands still until its start, and ends facing as the next move begins" {
+  var park = Park(each(1..=3))
+  morning = park.practice()
+  for count, round in morning[..routine.length - 1] {
+    for person, action in round.actions {
+      for tick in 0..100 {
+        figure = during(round, park.routine[count], person, tick)
+        if action is some(done) and tick >= done.cue.start {
+          if tick == done.cue.start { expect figure.posture == easing }
+          expect figure.is_mistaken == (done.version is :wrong(_))
+        } else {
+          expect figure.posture == scene.standing and figure.shift == (0, 0)
+          expect figure.facing == round.people[person].facing
+        }
+
+        if tick == 99 {
+          expect figure.facing == morning[count + 1].people[person].facing
+          expect figure.is_waiting == (action is none)
+        }
+      }
+    }
+  }
+}

@@ -1,0 +1,47 @@
+// The screen on which a morning plays.
+import extra/term_ui as ui
+import ./app { App }
+import ./figures
+import ./group
+import ./page { Page }
+import ./playback { Playback }
+import ./routine
+import ./scene { Scene }
+
+pub fn handle_keys(edit app: App) {
+  if ui.is_pressed(:char(' ')) { app.pause_or_resume() }
+  if ui.is_pressed(:left) { app.jump(-1) }
+  if ui.is_pressed(:right) { app.jump(1) }
+  if ui.is_pressed(:char('+')) or ui.is_pressed(:char('=')) { app.speed = app.speed.faster() }
+  if ui.is_pressed(:char('-')) { app.speed = app.speed.slower() }
+  if ui.is_pressed(:enter) { app.go_back() }
+  if app.is_playing() and ui.every("tick", app.speed.tick_time) { app.advance() }
+}
+
+pub fn describe(app: App, playback: Playback) -> Page {
+  round = playback.round()
+  move = app.park.routine[playback.count]
+  pace = if playback.is_paused { "paused" } else { app.speed.title }
+  Page {
+    heading: if pace.is_empty() {
+      "Morning {round.morning}"
+    } else {
+      "Morning {round.morning}, {pace}"
+    },
+    caption: "Move {playback.count + 1} of {routine.length}: {move.title()}",
+    scene: Scene {
+      figures: List.filled_by(
+        group.size,
+        person => figures.during(round, move, person, playback.tick),
+      ),
+      daylight: playback.fraction(),
+    },
+    story: [],
+    keys: [
+      ("space", if playback.is_paused { "play" } else { "pause" }),
+      ("←→", "moves"),
+      ("+-", "speed"),
+      ("enter", "skip"),
+    ],
+  }
+}
