@@ -2,6 +2,7 @@
 import extra/term_ui as ui
 import extra/tui { Key }
 import ./app { App }
+import ./figures
 import ./group
 import ./lawn { Facing }
 import ./page { Page }
@@ -52,7 +53,7 @@ fn reach(park: Park, facing: Facing) -> Int {
 
 fn preview(app: App) -> Scene {
   round = app.park.preview(app.preview)
-  figures = List.filled_by(group.size, person => Figure {
+  standing = List.filled_by(group.size, person => Figure {
     person,
     spot: round.people[person].spot,
     facing: app.preview,
@@ -60,5 +61,9 @@ fn preview(app: App) -> Scene {
     is_waiting: round.actions[person] is none,
   })
 
-  Scene { figures, selected: app.teacher }
+  Scene {
+    figures: standing,
+    threads: figures.sight_lines(round, Size.largest()),
+    selected: app.teacher,
+  }
 }

@@ -1,11 +1,11 @@
-// How someone looks at a moment of a move.
+// How someone looks at a moment of a move, and whom they're looking at.
 import ./group { Person }
 import ./lawn { Facing }
 import ./palette
 import ./playback { Phase }
 import ./round { Round }
 import ./routine { Move, Step }
-import ./scene { Figure, Posture }
+import ./scene { Figure, Posture, Thread }
 
 // By this tick, it's plain that someone who is waiting isn't just a moment late.
 const waiting_shows_at = 4
@@ -79,4 +79,29 @@ pub fn making(take figure: Figure, move: Move, phase: Phase) -> Figure {
   }
 
   Figure { ..figure, posture: stance, shift, facing }
+}
+
+// A line for each learner who copies. It sets out from the model when they start, and arrives when
+// the learner does.
+pub fn sight_lines(round: Round, tick: Size) -> List<Thread> {
+  var threads = List<Thread>()
+  for person, action in round.actions {
+    done = action else continue
+    :model(model) = done.cue.source else continue
+    example = round.actions[model] else panic("a model always moves")
+    if tick <= example.cue.start { continue }
+
+    threads.push(Thread {
+      from: round.people[model].spot,
+      to: round.people[person].spot,
+      color: if example.version.is_right() {
+        palette.hesitation(min(tick, done.cue.start)).color
+      } else {
+        palette.mistake
+      },
+      fraction: min(F64(tick - example.cue.start) / F64(done.cue.start - example.cue.start), 1.0),
+    })
+  }
+
+  threads
 }

@@ -1,5 +1,6 @@
 import ./lawn { Spot }
 import ./park { Park }
+import ./round { Performer }
 import ./routine { Pose }
 
 fn facing_east() -> Figure {
@@ -47,4 +48,20 @@ test "a figure stands still until its start, and ends facing as the next move be
       }
     }
   }
+}
+
+test "a sight line grows from the model to the learner" {
+  (front, behind) = (Spot { x: 4, y: 0 }, Spot { x: 4, y: 1 })
+  pair = Round(
+    [
+      Performer { spot: front, facing: :north, knowledge: :by_heart },
+      Performer { spot: behind, facing: :north, knowledge: :nothing },
+    ],
+    1,
+  )
+
+  expect sight_lines(pair, 0).is_empty()
+  expect sight_lines(pair, 1).map(line => (line.from, line.to, line.fraction))
+    == [(front, behind, 0.5)]
+  expect sight_lines(pair, 9).map(line => line.fraction) == [1.0]
 }

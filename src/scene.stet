@@ -21,8 +21,12 @@ pub data Figure {
   is_mistaken: Bool = false,
 }
 
+// A dotted line from one person to another, of which the first `fraction` is drawn.
+pub data Thread { from: Spot, to: Spot, color: Color, fraction: F64 = 1.0 }
+
 pub data Scene {
   figures: List<Figure>,
+  threads: List<Thread> = [],
   selected: Person? = none,
   daylight: F64 = 0.0,  // from 0, before dawn, to 1
 }
@@ -56,6 +60,21 @@ fn Layout.center(self, spot: Spot) -> (Int, Int) {
   (@left + spot.x * @spot_width + @spot_width / 2, @top + spot.y * @spot_height + @spot_height / 2)
 }
 
+// The cell of a figure's chest, wherever a step has taken them.
+fn Layout.chest(self, figure: Figure) -> (Int, Int) {
+  (column, row) = @center(figure.spot)
+  (column + figure.shift.0, row + figure.shift.1)
+}
+
+fn Layout.figure_height(self) -> Size {
+  if @spot_height >= 4 { 3 } else { 2 }
+}
+
+fn Layout.covers(self, figure: Figure, column: Int, row: Int) -> Bool {
+  (chest_column, chest_row) = @chest(figure)
+  (column - chest_column).abs() <= 1 and 0 <= row - chest_row + 1 < @figure_height()
+}
+
 fn Layout.spot_at(self, column: Int, row: Int) -> Spot? {
   Spot {
     x: try lawn.Column.of((column - @left).floor_div(@spot_width)),
@@ -73,6 +92,7 @@ pub fn Scene.draw(self, edit frame: Frame) {
   }
 
   @draw_landmarks(edit frame, layout)
+  @draw_threads(edit frame, layout)
   for figure in @figures { @draw_figure(edit frame, layout, figure) }
 }
 
@@ -149,6 +169,30 @@ fn Scene.draw_landmarks(self, edit frame: Frame, layout: Layout) {
   @paint(edit frame, layout, layout.right(), layout.bottom() - 1 - climbed, "●", sun)
 }
 
+// A braille character has two columns of four dots, with a bit for each.
+const braille_bits: [[u32; 4]; 2] = [[1, 2, 4, 64], [8, 16, 32, 128]]
+
+fn Scene.draw_threads(self, edit frame: Frame, layout: Layout) {
+  var dots = Map<(Int, Int), u32>()
+  for thread in @threads {
+    (from, to) = (layout.center(thread.from), layout.center(thread.to))
+    (width, height) = (2 * (to.0 - from.0), 4 * (to.1 - from.1))
+    length = max(width.abs(), height.abs())
+    for along in 0..length by 2 {
+      if F64(along) > thread.fraction * F64(length) { break }
+      x = 2 * from.0 + 1 + width * along / length
+      y = 4 * from.1 + height * along / length
+      (column, row) = (x.floor_div(2), y.floor_div(4))
+      if @figures.any(figure => layout.covers(figure, column, row)) { continue }
+
+      edit bits = dots.get_or_insert((column, row), 0)
+      bits |= braille_bits[x.floor_mod(2)][y.floor_mod(4)]
+      glyph = Char.of(0x2800 + bits) else panic("every pattern of dots is a character")
+      @paint(edit frame, layout, column, row, "{glyph}", Style { color: thread.color })
+    }
+  }
+}
+
 pub table arrow(facing: Facing) -> Str {
   :north => "▲"
   :east  => "►"
@@ -157,8 +201,7 @@ pub table arrow(facing: Facing) -> Str {
 }
 
 fn Scene.draw_figure(self, edit frame: Frame, layout: Layout, figure: Figure) {
-  center = layout.center(figure.spot)
-  (column, row) = (center.0 + figure.shift.0, center.1 + figure.shift.1)
+  (column, row) = layout.chest(figure)
   limbs = Style { color: figure.color, bold: true }
 
   chest = if group.is_teacher(figure.person) {
@@ -169,7 +212,7 @@ fn Scene.draw_figure(self, edit frame: Frame, layout: Layout, figure: Figure) {
     limbs
   }
 
-  for down, line in figure.posture[..if layout.spot_height >= 4 { 3 } else { 2 }] {
+  for down, line in figure.posture[..layout.figure_height()] {
     for across, char in line.char_list() {
       (glyph, style) = match char {
         ' ' => continue

@@ -29,3 +29,10 @@ test "figures have legs when there's room" {
 test "a frame of any size can be drawn on" {
   expect picture(full_corner(), each(0, 1, 30, 200), each(0, 1, 9, 70)) succeeds
 }
+
+test "a thread is drawn only as far as it has got" {
+  (from, to) = (Spot { x: 0, y: 0 }, Spot { x: 4, y: 0 })
+  fraction = each(0.5, 1.0)
+  scene = Scene { figures: [], threads: [Thread { from, to, color: palette.ink, fraction }] }
+  expect picture(scene, 58, 17)[2].count("⠈") == if fraction < 1.0 { 13 } else { 24 }
+}

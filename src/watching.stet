@@ -34,6 +34,7 @@ pub fn describe(app: App, playback: Playback) -> Page {
         group.size,
         person => figures.during(round, move, person, playback.tick),
       ),
+      threads: figures.sight_lines(round, playback.tick),
       daylight: playback.fraction(),
     },
     story: [],
