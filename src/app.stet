@@ -1,5 +1,5 @@
 // What the viewer is looking at, and what they can do. This module knows nothing about the screen.
-import ./group { Teacher }
+import ./group { Person, Teacher }
 import ./lawn { Facing }
 import ./park { Morning, Park }
 import ./playback { Playback, Speed }
@@ -14,6 +14,7 @@ pub type App {
   pub readonly mode: Mode = :arranging,
   pub readonly teacher: Teacher = 0,                      // the one that the arrows move
   pub readonly preview: Facing = routine.opening_facing,  // how the group faces between mornings
+  pub readonly watched: Person? = none,                   // whose story is told during a morning
   pub speed: Speed = :normal,
 }
 
@@ -40,6 +41,11 @@ pub fn App.replay(edit self) {
 }
 
 pub fn App.go_back(edit self) { @mode = :arranging }
+
+// These go through the group, with a stop at nobody between the last person and the first.
+pub fn App.watch_next(edit self) { @watched = Person.of((@watched else -1) + 1) }
+
+pub fn App.watch_previous(edit self) { @watched = Person.of((@watched else group.size) - 1) }
 
 pub fn App.is_playing(self) -> Bool { @mode is :watching(playback) and not playback.is_paused }
 

@@ -7,9 +7,6 @@ import ./round { Round }
 import ./routine { Move, Step }
 import ./scene { Figure, Posture, Thread }
 
-// By this tick, it's plain that someone who is waiting isn't just a moment late.
-const waiting_shows_at = 4
-
 const easing: Posture = ["  o  ", " -#- ", " | | "]
 
 table posture(move: Move) -> Posture {
@@ -43,7 +40,7 @@ pub fn during(round: Round, move: Move, person: Person, tick: Size) -> Figure {
   }
 
   action = round.actions[person] else {
-    if tick < waiting_shows_at { return at_rest }
+    if tick < playback.waiting_shows_at { return at_rest }
     return Figure { ..at_rest, color: palette.hesitation(none).color, is_waiting: true }
   }
 

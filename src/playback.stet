@@ -10,8 +10,11 @@ pub const easing_ticks = 3
 const holding_ticks = 9
 const resting_ticks = 3
 
+// By this tick, it's plain that someone who is waiting isn't just a moment late.
+pub const waiting_shows_at = 4
+
 // Even if nobody is late, a move is given time to show that some are waiting.
-const shortest_spread = 5
+const shortest_spread = waiting_shows_at + 1
 
 pub type Phase = still | easing_in | holding | easing_out | finished
 

@@ -28,7 +28,8 @@ pub data Scene {
   figures: List<Figure>,
   threads: List<Thread> = [],
   selected: Person? = none,
-  daylight: F64 = 0.0,  // from 0, before dawn, to 1
+  in_view: List<Spot> = [],  // these are lit up
+  daylight: F64 = 0.0,       // from 0, before dawn, to 1
 }
 
 // The smallest frame in which the figures don't overlap.
@@ -118,6 +119,7 @@ fn Scene.ground(self, layout: Layout, column: Int, row: Int) -> Color {
   if column < layout.left { return @lit((8, 24, 20), (12, 38, 24)) }
   spot = layout.spot_at(column, row) else return @lit((84, 48, 76), (176, 96, 48))
   if @selected is some(person) and @figures[person].spot == spot { return :rgb(66, 84, 74) }
+  if @in_view.has(spot) { return :rgb(46, 68, 46) }
   @lit((20, 34, 32), (26, 48, 32))
 }
 

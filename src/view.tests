@@ -72,3 +72,11 @@ test "skipping or replaying a morning doesn't change what's learned" {
   expect skipper.press(" \r") == watcher.press("\r \r")
   expect skipper.app.last_morning == watcher.app.last_morning
 }
+
+test "up and down go through the people, and back to the whole group" {
+  var viewer = Viewer()
+  expect viewer.press("  {left}").contains("Leading: ")
+  expect viewer.press(down).contains("Mei knows the routine by heart.")
+  expect viewer.press(up).contains("Leading: ")
+  expect viewer.press(up).contains("Lena copies ")
+}

@@ -2,14 +2,19 @@
 import extra/term_ui as ui
 import ./app { App }
 import ./figures
-import ./group
+import ./group { Person }
+import ./lawn { Spot }
 import ./page { Page }
 import ./playback { Playback }
+import ./round { Round }
 import ./routine
 import ./scene { Scene }
+import ./story
 
 pub fn handle_keys(edit app: App) {
   if ui.is_pressed(:char(' ')) { app.pause_or_resume() }
+  if ui.is_pressed(:down) or ui.is_pressed(:tab) { app.watch_next() }
+  if ui.is_pressed(:up) { app.watch_previous() }
   if ui.is_pressed(:left) { app.jump(-1) }
   if ui.is_pressed(:right) { app.jump(1) }
   if ui.is_pressed(:char('+')) or ui.is_pressed(:char('=')) { app.speed = app.speed.faster() }
@@ -35,14 +40,29 @@ pub fn describe(app: App, playback: Playback) -> Page {
         person => figures.during(round, move, person, playback.tick),
       ),
       threads: figures.sight_lines(round, playback.tick),
+      selected: app.watched,
+      in_view: if app.watched is some(person) { spots_in_view(round, person) } else { [] },
       daylight: playback.fraction(),
     },
-    story: [],
+    story: match app.watched {
+      some(person) => story.of_person(round, move, person)
+      none => story.of_group(round, move, playback.tick)
+    },
     keys: [
       ("space", if playback.is_paused { "play" } else { "pause" }),
       ("←→", "moves"),
+      ("↑↓", "people"),
       ("+-", "speed"),
       ("enter", "skip"),
     ],
   }
+}
+
+// What someone could see as the move began.
+fn spots_in_view(round: Round, person: Person) -> List<Spot> {
+  eye = round.people[person]
+  crowd = round.people.map(other => other.spot)
+  List
+    .filled_by(lawn.columns * lawn.rows, at => Spot { x: at % lawn.columns, y: at / lawn.columns })
+    .filter(spot => lawn.can_see(eye.spot, eye.facing, spot, crowd))
 }

@@ -1,0 +1,47 @@
+import ./lawn { Spot }
+import ./memory { Memory }
+import ./round { Knowledge, Performer }
+
+fn in_line(y: lawn.Row, take knowledge: Knowledge, luck: round.Luck = 99) -> Performer {
+  Performer { spot: Spot { x: 4, y }, facing: :north, knowledge, luck }
+}
+
+// Mei is at the back. Noor waits at the front, Otto guesses wrong, and Ada and Bo follow him.
+fn muddle() -> Round {
+  hazy: Knowledge = :remembered(Memory { version: :right, strength: 1 })
+  Round(
+    [
+      in_line(4, :by_heart),
+      in_line(0, :nothing),
+      in_line(1, hazy, 0),
+      in_line(2, :nothing),
+      in_line(3, :nothing),
+    ],
+    3,
+  )
+}
+
+test "the group's story is told as it happens" {
+  expect of_group(muddle(), :step(:left), 0) == ["Nobody has a follower."]
+  expect of_group(muddle(), :step(:left), 30)
+    == ["Leading: Otto (2)", "Waiting: Noor", "Mistake: Drift Right, from Otto on morning 3"]
+}
+
+test "one person's story traces their mistake" {
+  expect of_person(muddle(), :step(:left), 4)
+    == ["Bo copies Ada.", "Mistake: Drift Right, first made by Otto on morning 3 → Ada → Bo"]
+  expect of_person(muddle(), :step(:left), 1)[0].starts_with("Noor waits")
+}
+
+test "a misreading isn't blamed on the model" {
+  expect of_person(Round([in_line(0, :by_heart), in_line(4, :nothing, 0)], 1), :pause(:sun), 1) == [
+    "Noor follows Mei, but misreads the move.",
+    "Mistake: Carry Two Buckets, first made by Noor on morning 1",
+  ]
+}
+
+test "a trail names each morning once" {
+  copiers: List<Link> = [Link { person: 4, morning: 5 }, Link { person: 5, morning: 5 }]
+  expect trail(Mistake { origin: Link { person: 3, morning: 2 }, copiers })
+    == "Ada on morning 2 → Bo on morning 5 → Cleo"
+}
