@@ -2,6 +2,7 @@
 import extra/term_ui as ui
 import extra/tui { Key }
 import ./app { App }
+import ./chart { Chart }
 import ./figures
 import ./group
 import ./lawn { Facing }
@@ -38,12 +39,27 @@ pub fn describe(app: App) -> Page {
     caption: "Placing {group.name(app.teacher)}. If everyone faced the {app.preview.landmark}, "
       + "a new move would spread like this.",
     scene: preview(app),
-    story: [
-      "Mei, Noor and Otto know the routine by heart. The rest copy whoever they see.",
-      "Learners that a new move would reach: {reaches}.",
-    ],
+    chart: Chart(app.park),
+    story: [how_it_stands(app), "Learners that a new move would reach: {reaches}."],
     keys,
   }
+}
+
+fn how_it_stands(app: App) -> Text {
+  morning = app.last_morning
+    else return "Mei, Noor and Otto know the routine by heart. The rest copy whoever they see."
+
+  progress = app.park.progress()
+  if progress.right == park.moves_to_learn { return "Everyone knows the whole routine by heart." }
+  if progress.right + progress.wrong == park.moves_to_learn {
+    return "Everyone is sure of the whole routine, mistakes and all."
+  }
+
+  waits = morning.sum(round => round.actions.count(action => action is none))
+  mistakes = morning.sum(round => round.actions.count(action => action?.version is some(:wrong(_))))
+  "That morning had {waits.with_noun("wait", "waits")} and "
+    + "{mistakes.with_noun("wrong move", "wrong moves")}. "
+    + "The routine is {100 * progress.right / park.moves_to_learn}% learned."
 }
 
 // How many learners would get a move from a teacher, at first or second hand.

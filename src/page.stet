@@ -1,6 +1,7 @@
 // The layout that all of the screens share.
 import extra/term_ui as ui
 import extra/tui { Run, Style }
+import ./chart { Chart }
 import ./palette { Hesitation }
 import ./scene { Scene }
 
@@ -8,6 +9,7 @@ pub data Page {
   heading: Text,
   caption: Text,  // a line above the park
   scene: Scene,
+  chart: Chart,              // beside it, if there's room
   story: List<Text>,         // a few sentences below it
   keys: List<(Text, Text)>,  // each key, and what it does
 }
@@ -33,7 +35,13 @@ pub fn Page.show(self, seed: Int) {
     })
 
     ui.label(@caption)
-    ui.canvas((edit frame) => @scene.draw(edit frame))
+    ui.row(height: :fill, () => {
+      ui.canvas((edit frame) => @scene.draw(edit frame))
+      if columns >= scene.min_columns + chart.width {
+        ui.canvas(width: :fixed(chart.width), (edit frame) => @chart.draw(edit frame))
+      }
+    })
+
     legend()
     ui.column(height: :fixed(story_rows), () => ui.text(@story.join("\n")))
     key_line(@keys + [("q", "quit")])

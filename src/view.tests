@@ -80,3 +80,12 @@ test "up and down go through the people, and back to the whole group" {
   expect viewer.press(up).contains("Leading: ")
   expect viewer.press(up).contains("Lena copies ")
 }
+
+test "between mornings, the screen says how much has been learned" {
+  var viewer = Viewer()
+  screen = viewer.press(" \r")
+  expect screen.contains("What they remember") and screen.contains("is 0% learned")
+  screen_later = viewer.press(" \r".repeat(7))
+  expect screen_later.contains("is {viewer.app.park.progress().right * 100 / 156}% learned")
+  expect not screen_later.contains("is 0% learned")
+}

@@ -1,6 +1,7 @@
 // The screen on which a morning plays.
 import extra/term_ui as ui
 import ./app { App }
+import ./chart
 import ./figures
 import ./group { Person }
 import ./lawn { Spot }
@@ -44,6 +45,7 @@ pub fn describe(app: App, playback: Playback) -> Page {
       in_view: if app.watched is some(person) { spots_in_view(round, person) } else { [] },
       daylight: playback.fraction(),
     },
+    chart: chart.during(app.park, playback, app.watched),
     story: match app.watched {
       some(person) => story.of_person(round, move, person)
       none => story.of_group(round, move, playback.tick)

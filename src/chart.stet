@@ -1,0 +1,104 @@
+// A chart of what each learner remembers of each move.
+import extra/tui { Color, Frame, Style }
+import ./group { Person }
+import ./palette
+import ./park { Park }
+import ./playback { Playback }
+import ./round { Knowledge }
+import ./routine { Count, Move, Routine }
+import ./scene
+
+const grid_left = 6
+pub const width = grid_left + routine.length + 1
+
+pub data Chart {
+  moves: Routine,
+  knowledge: List<List<Knowledge>>,  // by person, and then by move
+  count: Count? = none,              // the move to highlight
+  person: Person? = none,            // the learner to highlight
+}
+
+pub fn Chart.new(park: Park) -> Chart {
+  Chart {
+    moves: park.routine,
+    knowledge: List.filled_by(group.size, person => {
+      List.filled_by(routine.length, count => park.knowledge(person, count))
+    }),
+  }
+}
+
+// The park has already learned from the whole morning, so the moves that are still to be shown are
+// put back as they were.
+pub fn during(park: Park, playback: Playback, person: Person?) -> Chart {
+  var chart = Chart { ..Chart(park), count: playback.count, person }
+  for count in playback.count..routine.length {
+    for who, performer in playback.morning[count].people {
+      chart.knowledge[who][count] = performer.knowledge
+    }
+  }
+
+  chart
+}
+
+pub fn Chart.draw(self, edit frame: Frame) {
+  for row in 0..frame.rows {
+    frame.put(0, row, " ".repeat(frame.columns), on_night(palette.ink))
+  }
+
+  frame.put(1, 0, "What they remember", Style { ..on_night(palette.ink), bold: true })
+  for count, move in @moves {
+    frame.put(grid_left + count, 1, symbol(move), Style {
+      ..on_night(palette.ink),
+      reverse: @count == count,
+    })
+  }
+
+  for person in group.teacher_count..group.size {
+    row = 2 + person - group.teacher_count
+    frame.put(1, row, group.name(person), Style {
+      ..on_night(palette.ink),
+      reverse: @person == person,
+    })
+
+    for count, knowledge in @knowledge[person] {
+      (glyph, style) = cell(knowledge)
+      frame.put(grid_left + count, row, glyph, style)
+    }
+  }
+
+  key_row = 3 + group.size - group.teacher_count
+  frame.put(1, key_row, "▃ hazy", hazy)
+  frame.put(10, key_row, "▇ sure", sure)
+  frame.put(1, key_row + 1, "! wrong  ! habit", on_night(palette.mistake))
+  frame.put(10, key_row + 1, "!", sure_but_wrong)
+}
+
+fn on_night(color: Color) -> Style { Style { color, background: palette.night } }
+
+const hazy = on_night(:rgb(110, 140, 150))
+const sure = on_night(palette.Hesitation.on_time.color)
+const sure_but_wrong = Style { ..on_night(palette.mistake), reverse: true }
+
+// A bar for each strength that isn't yet sure.
+const bars: [Text; 7] = ["▁", "▁", "▂", "▃", "▄", "▅", "▅"]
+
+fn cell(knowledge: Knowledge) -> (Str, Style) {
+  match knowledge {
+    :nothing => ("·", on_night(palette.faint))
+    :by_heart => ("▇", sure)
+    :remembered(kept) if not kept.version.is_right() => {
+      ("!", if kept.is_sure() { sure_but_wrong } else { on_night(palette.mistake) })
+    }
+    :remembered(kept) if kept.is_sure() => ("▇", sure)
+    :remembered(kept) => (bars[kept.strength - 1], hazy)
+  }
+}
+
+table symbol(move: Move) -> Str {
+  :step(:forward) => "↑"
+  :step(:back)    => "↓"
+  :step(:left)    => "←"
+  :step(:right)   => "→"
+  :pause(_)       => "o"
+  :turn(facing)   => scene.arrow(facing)
+}
