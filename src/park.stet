@@ -28,7 +28,7 @@ pub fn Park.new(seed: Int) -> Park {
   moves = routine.invent(edit rng)
   formation = Formation(edit rng)
   minds = List.filled_by(group.size, person => Mind {
-    patience: rng.between(8, 14),
+    patience: rng.between(7, 10),
     knowledge: moves.map(move => first_knowledge(person, move, edit rng)),
   })
 

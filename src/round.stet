@@ -14,7 +14,7 @@ pub data Performer {
   spot: Spot,
   facing: Facing,
   knowledge: Knowledge,
-  patience: Patience = 10,  // how long they look for a model before trusting a hazy memory
+  patience: Patience = 10,  // how long they hesitate over a hazy memory, with nobody in view
   luck: Luck = 99,          // they slip if this is below the risk of what they try
 }
 
@@ -183,8 +183,19 @@ fn unaided_cue(people: [Performer], who: Size) -> Cue? {
     :remembered(kept) if kept.is_sure() and not is_contradicted(people, who, kept) => {
       Cue { start: 0, source: :habit }
     }
-    :remembered(_) => Cue { start: people[who].patience, source: :guess }
+    :remembered(_) => Cue { start: guessing_time(people, who), source: :guess }
   }
+}
+
+// The more people someone can see, the longer they hope that one of them will move. So it's the
+// front row that gives in first, and its hesitation spreads backward.
+fn guessing_time(people: [Performer], who: Size) -> Size {
+  var time: Size = people[who].patience
+  for other in 0..people.size {
+    if sees(people, who, other) { time += 4 }
+  }
+
+  time
 }
 
 // A wrong habit gives way to an experienced member who stands close by, in plain view.

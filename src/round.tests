@@ -46,6 +46,12 @@ test "a hazy memory in front holds up everyone behind" {
   expect outcome([at(4, 0, recalls(:right, 2)), at(4, 1)]) == ["guess at 10", "copies 0 at 13"]
 }
 
+test "someone with a hazy memory waits for the person in front, but not for ever" {
+  behind = at(4, 1, recalls(:right, 2))
+  expect outcome([behind, at(4, 0, recalls(:right, 2))]) == ["copies 1 at 13", "guess at 10"]
+  expect outcome([behind, at(4, 0)]) == ["guess at 14", "waits"]
+}
+
 test "a model is trusted over a hazy memory, even a distant one" {
   expect outcome([at(0, 0, :by_heart), at(8, 4, recalls(old_mistake, 7))])[1] == "copies 0 at 15"
 }
