@@ -1,11 +1,17 @@
 // What the viewer is looking at, and what they can do. This module knows nothing about the screen.
 import ./group { Person, Teacher }
 import ./lawn { Facing }
+import ./ledger { Entry }
 import ./park { Morning, Park }
 import ./playback { Playback, Speed }
 import ./routine
 
-pub type Mode = arranging | watching(Playback)
+// The mistakes that are going around, and the position of the one on the screen.
+pub data Trace { entries: List<Entry>, at: Size } where at < entries.size
+
+pub fn Trace.entry(self) -> read Entry { @entries[@at] }
+
+pub type Mode = arranging | watching(Playback) | tracing(Trace)
 
 pub type App {
   pub readonly seed: Int,
@@ -59,4 +65,26 @@ pub fn App.pause_or_resume(edit self) {
 
 pub fn App.jump(edit self, moves: Int) {
   if edit @mode is :watching(playback) { playback.jump(moves) }
+}
+
+pub fn App.mistakes(self) -> List<Entry> {
+  if @last_morning is some(morning) { ledger.entries(@park, morning) } else { [] }
+}
+
+pub fn App.trace_mistakes(edit self) {
+  entries = @mistakes()
+  if not entries.is_empty() { @mode = :tracing(Trace { entries, at: 0 }) }
+}
+
+pub fn App.browse_mistakes(edit self, step: Int) {
+  if edit @mode is :tracing(trace) { trace.at = (trace.at + step).floor_mod(trace.entries.size) }
+}
+
+// Shows the last morning, paused at the move that's being traced.
+pub fn App.replay_mistake(edit self) {
+  :tracing(trace) = @mode else return
+  count = trace.entry().count
+  @replay()
+  @pause_or_resume()
+  @jump(count)
 }

@@ -21,6 +21,7 @@ pub fn handle_keys(edit app: App) {
   if ui.is_pressed(:tab) { app.next_teacher() }
   if ui.is_pressed(:char('t')) { app.turn_preview() }
   if ui.is_pressed(:char('r')) { app.replay() }
+  if ui.is_pressed(:char('m')) { app.trace_mistakes() }
   if ui.is_pressed(:char(' ')) { app.begin_morning() }
 }
 
@@ -33,6 +34,7 @@ pub fn describe(app: App) -> Page {
     ("t", "turn"),
   ]
   if app.last_morning is not none { keys.push(("r", "replay")) }
+  if not app.mistakes().is_empty() { keys.push(("m", "mistakes")) }
 
   Page {
     heading: "Before morning {app.park.mornings_done + 1}",

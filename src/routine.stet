@@ -64,6 +64,13 @@ pub fn Move.facing_after(self, facing: Facing) -> Facing {
   if self is :turn(toward) { toward } else { facing }
 }
 
+// The way that someone who has kept up is facing as a move begins.
+pub fn facing_before(moves: Routine, count: Count) -> Facing {
+  var facing = opening_facing
+  for move in moves[..count] { facing = move.facing_after(facing) }
+  facing
+}
+
 // The routine goes once around, so each side of the group has its time in front.
 pub fn invent(edit rng: Rng) -> Routine {
   steps = rng.sample(Step.all, 4)

@@ -7,7 +7,9 @@ fn routine_for(seed: Int) -> Routine {
 
 test "a routine faces every side, by quarter turns, and ends as it began" (seed: Int) {
   var facing = opening_facing, faced = Set<Facing>()
-  for move in routine_for(seed) {
+  moves = routine_for(seed)
+  for count, move in moves {
+    expect facing_before(moves, count) == facing
     next = move.facing_after(facing)
     if move is :turn(_) { expect next == facing.left() or next == facing.right() }
     facing = next

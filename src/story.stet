@@ -5,9 +5,9 @@ import ./playback
 import ./round { Action, Round }
 import ./routine { Move }
 
-fn list_names(people: [Size]) -> Text { people.map(person => group.name(person)).join(", ") }
+pub fn list_names(people: [Size]) -> Text { people.map(person => group.name(person)).join(", ") }
 
-pub fn credit(origin: Link) -> Text { "{group.name(origin.person)} on morning {origin.morning}" }
+fn credit(origin: Link) -> Text { "{group.name(origin.person)} on morning {origin.morning}" }
 
 // Everyone that a mistake passed through. The morning is named wherever it changes.
 pub fn trail(mistake: Mistake) -> Text {

@@ -2,6 +2,7 @@
 import extra/term_ui as ui
 import ./app { App }
 import ./arranging
+import ./tracing
 import ./watching
 
 // This runs again after every key or timer, so the state changes only inside a handler.
@@ -9,12 +10,14 @@ pub fn show(edit app: App) {
   match app.mode {
     :arranging => arranging.handle_keys(edit app)
     :watching(_) => watching.handle_keys(edit app)
+    :tracing(_) => tracing.handle_keys(edit app)
   }
 
   if ui.is_pressed(:char('q')) { ui.quit() }
   page = match app.mode {
     :arranging => arranging.describe(app)
     :watching(playback) => watching.describe(app, playback)
+    :tracing(trace) => tracing.describe(app, trace)
   }
 
   page.show(app.seed)

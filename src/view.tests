@@ -1,3 +1,4 @@
+import ./group
 import ./lawn { Spot }
 
 const up = "\x1b[A"
@@ -88,4 +89,29 @@ test "between mornings, the screen says how much has been learned" {
   screen_later = viewer.press(" \r".repeat(7))
   expect screen_later.contains("is {viewer.app.park.progress().right * 100 / 156}% learned")
   expect not screen_later.contains("is 0% learned")
+}
+
+test "there's nothing to trace before the first morning" {
+  var viewer = Viewer()
+  screen = viewer.press("m")
+  expect screen.contains("Before morning 1") and not screen.contains("m mistakes")
+}
+
+test "the screen names whoever first made each mistake" {
+  var viewer = Viewer(each(1..=3))
+  expect viewer.press(" \r".repeat(4)).contains("r replay  m mistakes  q quit")
+  mistakes = viewer.app.mistakes()
+  var screen = viewer.press("m")
+  for entry in mistakes {
+    expect screen.contains("Move {entry.count + 1}: ")
+    expect screen.contains(
+      "First made by {group.name(entry.origin.person)} on morning {entry.origin.morning}"
+    )
+    screen = viewer.press(right)
+  }
+
+  expect screen.contains("Mistake 1 of {mistakes.size}")
+  replayed = viewer.press("r")
+  expect replayed.contains("Morning 4, paused")
+    and replayed.contains("Move {mistakes[0].count + 1} of 13")
 }
