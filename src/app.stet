@@ -22,6 +22,7 @@ pub type App {
   pub readonly preview: Facing = routine.opening_facing,  // how the group faces between mornings
   pub readonly watched: Person? = none,                   // whose story is told during a morning
   pub speed: Speed = :normal,
+  pub shows_help: Bool = false,
 }
 
 pub fn App.new(seed: Int) -> App { App { seed, park: Park(seed) } }
@@ -53,7 +54,9 @@ pub fn App.watch_next(edit self) { @watched = Person.of((@watched else -1) + 1) 
 
 pub fn App.watch_previous(edit self) { @watched = Person.of((@watched else group.size) - 1) }
 
-pub fn App.is_playing(self) -> Bool { @mode is :watching(playback) and not playback.is_paused }
+pub fn App.is_playing(self) -> Bool {
+  @mode is :watching(playback) and not playback.is_paused and not @shows_help
+}
 
 pub fn App.advance(edit self) {
   if edit @mode is :watching(playback) and not playback.advance() { @go_back() }

@@ -42,7 +42,11 @@ pub fn describe(app: App) -> Page {
       + "a new move would spread like this.",
     scene: preview(app),
     chart: Chart(app.park),
-    story: [how_it_stands(app), "Learners that a new move would reach: {reaches}."],
+    story: [
+      how_it_stands(app),
+      "Learners that a new move would reach: {reaches}.",
+      advice(app.park),
+    ],
     keys,
   }
 }
@@ -62,6 +66,11 @@ fn how_it_stands(app: App) -> Text {
   "That morning had {waits.with_noun("wait", "waits")} and "
     + "{mistakes.with_noun("wrong move", "wrong moves")}. "
     + "The routine is {100 * progress.right / park.moves_to_learn}% learned."
+}
+
+fn advice(park: Park) -> Text {
+  if park.progress().wrong == 0 { return "" }
+  "Some mistakes have become habits. A teacher close in front can wear them down."
 }
 
 // How many learners would get a move from a teacher, at first or second hand.

@@ -32,6 +32,8 @@ pub fn Page.show(self, seed: Int) {
       if columns >= 80 {
         ui.label("Follow Whoever You Can See · park {seed}", style: faint)
       }
+
+      ui.label("? help")
     })
 
     ui.label(@caption)

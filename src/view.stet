@@ -2,6 +2,7 @@
 import extra/term_ui as ui
 import ./app { App }
 import ./arranging
+import ./help
 import ./tracing
 import ./watching
 
@@ -13,6 +14,7 @@ pub fn show(edit app: App) {
     :tracing(_) => tracing.handle_keys(edit app)
   }
 
+  if ui.is_pressed(:char('?')) { app.shows_help = true }
   if ui.is_pressed(:char('q')) { ui.quit() }
   page = match app.mode {
     :arranging => arranging.describe(app)
@@ -21,4 +23,5 @@ pub fn show(edit app: App) {
   }
 
   page.show(app.seed)
+  if app.shows_help and help.show() { app.shows_help = false }
 }

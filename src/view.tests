@@ -115,3 +115,39 @@ test "the screen names whoever first made each mistake" {
   expect replayed.contains("Morning 4, paused")
     and replayed.contains("Move {mistakes[0].count + 1} of 13")
 }
+
+test "the morning waits while the help is open" {
+  var viewer = Viewer()
+  screen = viewer.press(" ")
+  expect viewer.press("?").contains("change the speed")
+  _ = viewer.wait(5s)
+  expect viewer.press("?") == screen
+  _ = viewer.press("?q")
+  expect viewer.session.has_quit()
+}
+
+const all_keys: List<Text> = [" ", "\r", "\t", "t", "m", "r", "+", "-", "?", up, down, left, right]
+
+type KeyChoice = Int where 0 <= it < 13
+type Extent = Int where 0 <= it <= 110
+type Gesture = press(KeyChoice) | wait | resize(Extent, Extent)
+
+test "whatever the viewer does, only teachers move, and only between mornings" (
+  seed: Int,
+  gestures: List<Gesture>,
+) {
+  set_time_limit(120s)
+  var viewer = Viewer(seed)
+  for gesture in gestures.first_items(25) {
+    before = copy viewer.app
+    match gesture {
+      :press(choice) => _ = viewer.press(all_keys[choice])
+      :wait => _ = viewer.wait(180ms)
+      :resize(columns, rows) => viewer.session.resize((columns, rows / 3))
+    }
+
+    fixed_from = if before.mode is :arranging { group.teacher_count } else { 0 }
+    expect viewer.app.park.formation.spots[fixed_from..]
+      == before.park.formation.spots[fixed_from..]
+  }
+}
