@@ -36,3 +36,15 @@ test "it says so if there's no terminal" {
   Terminal.attached = false
   expect main() == 1 and Log.lines.any(line => line.contains("can't use the terminal"))
 }
+
+test "the park's number is taken from the command line" {
+  run_as_written()
+  Env.arguments = ["42"]
+  Stdin.after(1s, "q")
+  expect main() == 0 and Stdout.out.contains("park 42")
+}
+
+test "a park that isn't a number is refused" {
+  Env.arguments = ["pond"]
+  expect main() == 2
+}

@@ -1,6 +1,4 @@
 // Types into the built program, PROGRAM, on a terminal of its own, and checks what it draws.
-//
-// Keep this to starting, a key or two and quitting. Test whole screens with a ui.Session.
 import exec
 import net
 import settings
@@ -31,6 +29,21 @@ fn main() {
   wait_for(terminal, edit screen, "Placing Mei")
   terminal.add("\t".bytes)
   wait_for(terminal, edit screen, "Placing Noor")
+
+  // The first morning starts in real time, at the highest speed.
+  terminal.add(" ++".bytes)
+  wait_for(terminal, edit screen, "Move 2 of 13")
+  terminal.add("\r".bytes)
+
+  // Then a long season goes by, with each morning skipped.
+  for morning in 2..=200 {
+    wait_for(terminal, edit screen, "Before morning {morning} ")
+    terminal.add(" \r".bytes)
+  }
+
+  wait_for(terminal, edit screen, "Before morning 201 ")
+  terminal.add("m".bytes)
+  wait_for(terminal, edit screen, "First made by")
   terminal.add("q".bytes)
 
   // Read to the end, since it can't end while the terminal's buffer is full.
