@@ -41,8 +41,10 @@ pub fn phase(round: Round, person: Size, tick: Size) -> Phase {
 pub proof fn nobody_is_shown_moving_first(round: Round, person: Size, model: Size, tick: Size) {
   require person < round.people.size
   require round.actions[person] is some(action) and action.cue.source == :model(model)
-  claim if phase(round, person, tick) is not :still {
-    tick > 0 and phase(round, model, tick - 1) is not :still
+  claim if phase(round, person, tick) returns now {
+    if now is not :still {
+      tick > 0 and if phase(round, model, tick - 1) returns earlier { earlier is not :still }
+    }
   }
 }
 
