@@ -79,8 +79,9 @@ pub fn making(take figure: Figure, move: Move, phase: Phase) -> Figure {
 }
 
 // A line for each learner who copies. It sets out from the model when they start, and arrives when
-// the learner does.
-pub fn sight_lines(round: Round, tick: Size) -> List<Thread> {
+// the learner does. It fades once they've turned, since the model may no longer be in front of
+// them.
+pub fn sight_lines(round: Round, tick: Size, is_turn: Bool = false) -> List<Thread> {
   var threads = List<Thread>()
   for person, action in round.actions {
     done = action else continue
@@ -88,10 +89,13 @@ pub fn sight_lines(round: Round, tick: Size) -> List<Thread> {
     example = round.actions[model] else panic("a model always moves")
     if tick <= example.cue.start { continue }
 
+    has_turned = is_turn and playback.phase(round, person, tick) is not :still | :easing_in
     threads.push(Thread {
       from: round.people[model].spot,
       to: round.people[person].spot,
-      color: if example.version.is_right() {
+      color: if has_turned {
+        palette.faded
+      } else if example.version.is_right() {
         palette.hesitation(min(tick, done.cue.start)).color
       } else {
         palette.mistake

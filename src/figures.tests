@@ -50,7 +50,7 @@ test "a figure stands still until its start, and ends facing as the next move be
   }
 }
 
-test "a sight line grows from the model to the learner" {
+test "a sight line grows from the model to the learner, and fades after a turn" {
   (front, behind) = (Spot { x: 4, y: 0 }, Spot { x: 4, y: 1 })
   pair = Round(
     [
@@ -64,4 +64,6 @@ test "a sight line grows from the model to the learner" {
   expect sight_lines(pair, 1).map(line => (line.from, line.to, line.fraction))
     == [(front, behind, 0.5)]
   expect sight_lines(pair, 9).map(line => line.fraction) == [1.0]
+  expect sight_lines(pair, 4, is_turn: true)[0].color != palette.faded
+  expect sight_lines(pair, 5, is_turn: true)[0].color == palette.faded
 }

@@ -4,6 +4,7 @@ import extra/tui { Color }
 pub const night: Color = :rgb(18, 18, 24)
 pub const ink: Color = :rgb(215, 215, 205)
 pub const faint: Color = :rgb(135, 140, 145)
+pub const faded: Color = :rgb(85, 100, 92)
 pub const teacher: Color = :rgb(255, 255, 255)
 pub const mistake: Color = :rgb(255, 110, 230)
 

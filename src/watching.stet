@@ -40,7 +40,7 @@ pub fn describe(app: App, playback: Playback) -> Page {
         group.size,
         person => figures.during(round, move, person, playback.tick),
       ),
-      threads: figures.sight_lines(round, playback.tick),
+      threads: figures.sight_lines(round, playback.tick, is_turn: move is :turn(_)),
       selected: app.watched,
       in_view: if app.watched is some(person) { spots_in_view(round, person) } else { [] },
       daylight: playback.fraction(),
