@@ -13,3 +13,20 @@
 5. The experienced members always do the routine right, and on the count.
 6. A learner remembers only what they have done, and whatever they copy often enough sticks, right or wrong.
 7. Two people never stand on the same spot, and the viewer moves only the experienced members, between mornings.
+
+## Other rules that a user would notice
+- The routine has 13 moves and goes once around, by quarter turns. A step goes out and comes back, so it doesn't change who sees whom.
+- Each move has one wrong version: the opposite step, a similar pose, or facing the opposite way.
+- A body is in the way if it's less than half a pace from the line of sight. Sight is judged as a move begins.
+- The whole group finishes one move before the next begins.
+- A learner follows whoever they notice first. A distant model takes longer to notice, and is more often misread. A teacher within two paces, or a knight's move, is never misread.
+- A learner with a hazy memory prefers a model. If nobody in view moves, they guess, and the more people they can see, the longer they hold out. A wrong guess becomes their memory.
+- Four copies make a beginner sure of a move. Going by memory counts half as much as copying. Doing it the other way wears a memory down, and then replaces it.
+- A sure learner starts on the count and copies nobody, unless they're wrong and have a close teacher in view.
+- Someone who remembers a mistake, and then copies the same one from another origin, still remembers the first origin.
+- Four learners start with no memories, and eight with hazy ones, mostly of the turns. Learners keep off the edges and never start three abreast, so a teacher can always be put close in front of any of them.
+- A teacher who is moved skips over taken spots, and stops at the edge.
+- Skipping, replaying or changing the speed never changes what's learned.
+- The preview between mornings shows a move that no learner remembers, whatever they really know.
+- "Learned" is the share of the learners' moves that they're sure of and have right.
+- The chart needs 69 columns. Below 49 columns or 19 rows, the program asks for more room.
