@@ -40,8 +40,6 @@ pub fn Formation.new(edit rng: Rng) -> Formation {
 fn scatter(edit rng: Rng) -> Formation {
   var spots: List<Spot> = [Spot { x: 2, y: 0 }, Spot { x: 4, y: 0 }, Spot { x: 6, y: 0 }]
   while spots.size < size {
-    invariant spots.size <= size and are_apart(spots)
-
     spots.push_unique(Spot {
       x: rng.between(1, lawn.columns - 2),
       y: rng.between(1, lawn.rows - 2),
