@@ -31,6 +31,9 @@ pub fn App.next_teacher(edit self) { @teacher = (@teacher + 1) % group.teacher_c
 
 pub fn App.move_teacher(edit self, toward: Facing) {
   claim if old @mode is not :arranging { @park.formation == old @park.formation }
+  claim every other in 0..group.size {
+    other == old @teacher or @park.formation.spots[other] == (old @park).formation.spots[other]
+  }
 
   if @mode is :arranging { @park.move_teacher(@teacher, toward) }
 }

@@ -97,6 +97,7 @@ pub fn Park.practice(edit self) -> Morning {
 
 fn learn(edit knowledge: Knowledge, done: Action) {
   claim (knowledge is :by_heart) == (old knowledge is :by_heart)
+  claim knowledge is not :nothing
 
   // Nothing is remembered that wasn't done, and a mistake's history is kept as it was.
   claim if knowledge is :remembered(now) {
