@@ -32,6 +32,7 @@ pub type Round {
 }
   claim @actions.size == @people.size
   claim every who in 0..@people.size { has_fair_cue(@people, @actions, who) }
+  claim every who in 0..@people.size { follows_first_noticed(@people, @actions, who) }
   claim every who in 0..@people.size { has_true_history(@people, @actions, who, @morning) }
   claim every who in 0..@people.size {
     (@actions[who] is none) == has_nothing_to_go_by(@people, @actions, who)
@@ -43,17 +44,82 @@ spec fn has_fair_cue(people: [Performer], actions: [Action?], who: Int) -> Bool 
 }
 
 // A learner copies only someone in view who has already started, and otherwise needs a memory.
-// Those who know the move by heart start on the count.
+// Those who know the move by heart, or are sure of it, start on the count, and nobody else does.
 spec fn is_fair(cue: Cue, people: [Performer], actions: [Action?], who: Int) -> Bool {
   knowledge = people[who].knowledge
   match cue.source {
     :heart => knowledge is :by_heart and cue.start == 0
-    :habit | :guess => knowledge is :remembered(_)
-    :model(model) => knowledge is not :by_heart
-      and model < people.size
+    :habit => trusts_habit(people, who) and cue.start == 0
+    :guess => knowledge is :remembered(_)
+      and not trusts_habit(people, who)
+      and cue.start == gives_up_at(people, who)
+    :model(model) => model < people.size
       and is_in_view(people, who, model)
       and actions[model] is some(example)
+      and is_looking_at(people, who, example.cue.start)
       and example.cue.start < cue.start
+      and cue.start == example.cue.start + reaction_time(people[who], people[model])
+  }
+}
+
+spec fn trusts_habit(people: [Performer], who: Int) -> Bool {
+  people[who].knowledge is :remembered(kept)
+    and kept.strength >= memory.sure_strength
+    and (kept.version is :right or not sees_close_teacher(people, who))
+}
+
+spec fn sees_close_teacher(people: [Performer], who: Int) -> Bool {
+  any other in 0..people.size {
+    is_close_teacher(people[who], people[other]) and is_in_view(people, who, other)
+  }
+}
+
+// When someone with a hazy memory stops hoping for a model.
+spec fn gives_up_at(people: [Performer], who: Int) -> Int {
+  require 0 <= who < people.size
+  claim result >= 1
+
+  people[who].patience
+    + 4 * range_list(0, people.size).count(other => is_in_view(people, who, other))
+}
+
+// Whether someone would follow a model who started at this time.
+spec fn is_looking_at(people: [Performer], who: Int, time: Int) -> Bool {
+  match people[who].knowledge {
+    :by_heart => false
+    :remembered(_) => not trusts_habit(people, who) and time < gives_up_at(people, who)
+    :nothing => true
+  }
+}
+
+// Nobody ignores a model who starts while they're looking for one, except for another that they
+// notice at least as soon.
+spec fn follows_first_noticed(people: [Performer], actions: [Action?], who: Int) -> Bool {
+  action = actions[who] else return true
+  is_first_noticed(action.cue, people, actions, who)
+}
+
+spec fn is_first_noticed(cue: Cue, people: [Performer], actions: [Action?], who: Int) -> Bool {
+  every other in 0..people.size {
+    if could_follow(people, actions, who, other) and actions[other] is some(example) {
+      cue.source is :model(_)
+        and cue.start <= example.cue.start + reaction_time(people[who], people[other])
+    }
+  }
+}
+
+spec fn could_follow(people: [Performer], actions: [Action?], who: Int, other: Int) -> Bool {
+  actions[other] is some(example)
+    and is_in_view(people, who, other)
+    and is_looking_at(people, who, example.cue.start)
+}
+
+// Going by those who have started so far, `who` has no cue that's earlier than `time`.
+spec fn has_no_cue_before(people: [Performer], actions: [Action?], who: Int, time: Int) -> Bool {
+  every cue: Cue {
+    if is_fair(cue, people, actions, who) and is_first_noticed(cue, people, actions, who) {
+      time <= cue.start
+    }
   }
 }
 
@@ -104,6 +170,28 @@ spec fn is_in_view(people: [Performer], who: Int, other: Int) -> Bool {
     }
 }
 
+// A hazy memory is a last resort. It's used late, and only if nobody in view has moved by then.
+pub proof fn nobody_guesses_while_a_model_moves(round: Round, who: Size, other: Size) {
+  require who < round.people.size, other < round.people.size
+  claim if round.actions[who] is some(done) and done.cue.source is :guess {
+    done.cue.start > 0
+      and if round.actions[other] is some(example) and example.cue.start < done.cue.start {
+        not is_in_view(round.people, who, other)
+      }
+  }
+}
+
+pub proof fn only_the_sure_start_on_the_count(round: Round, who: Size) {
+  require who < round.people.size
+  claim if round.actions[who] is some(done) and done.cue.start == 0 {
+    match round.people[who].knowledge {
+      :by_heart => true
+      :remembered(kept) => kept.strength >= 8
+      :nothing => false
+    }
+  }
+}
+
 pub fn sees(people: [Performer], who: Size, other: Size) -> Bool {
   require who < people.size, other < people.size
   claim result == is_in_view(people, who, other)
@@ -117,6 +205,7 @@ pub fn Round.new(take people: List<Performer>, morning: Size) -> Round {
   claim result.people == old people and result.morning == morning
 
   var actions = List<Action?>.filled(people.size, none)
+  spec var now = 0
   while next_to_start(people, actions) is some((who, cue)) {
     invariant actions.size == people.size
 
@@ -126,6 +215,17 @@ pub fn Round.new(take people: List<Performer>, morning: Size) -> Round {
       has_true_history(people, actions, each_one, morning)
     }
 
+    // Time only goes forward, so nobody who starts later would have been a better model.
+    invariant every each_one in 0..people.size { follows_first_noticed(people, actions, each_one) }
+    invariant every each_one in 0..people.size {
+      match actions[each_one] {
+        some(action) => action.cue.start <= now
+        none => has_no_cue_before(people, actions, each_one, now)
+      }
+    }
+
+    prove now <= cue.start
+    spec now = cue.start
     version = attempt(people, actions, Link { person: who, morning }, cue.source)
     actions[who] = Action { cue, version }
   }
@@ -136,7 +236,13 @@ pub fn Round.new(take people: List<Performer>, morning: Size) -> Round {
 fn next_to_start(people: [Performer], actions: [Action?]) -> (Size, Cue)? {
   require actions.size == people.size
   claim if result is some((who, cue)) {
-    who < people.size and actions[who] is none and is_fair(cue, people, actions, who)
+    who < people.size
+      and actions[who] is none
+      and is_fair(cue, people, actions, who)
+      and is_first_noticed(cue, people, actions, who)
+      and every other in 0..people.size {
+        actions[other] is not none or has_no_cue_before(people, actions, other, cue.start)
+      }
   }
 
   claim if result is none {
@@ -147,6 +253,13 @@ fn next_to_start(people: [Performer], actions: [Action?]) -> (Size, Cue)? {
 
   var first: (Size, Cue)? = none
   for who, action in actions {
+    invariant every other in 0..who {
+      actions[other] is not none or match first {
+        some((_, earliest)) => has_no_cue_before(people, actions, other, earliest.start)
+        none => has_nothing_to_go_by(people, actions, other)
+      }
+    }
+
     if action is not none { continue }
     cue = cue_for(people, actions, who) else continue
     if first is some((_, earliest)) and earliest.start <= cue.start { continue }
@@ -161,11 +274,20 @@ fn next_to_start(people: [Performer], actions: [Action?]) -> (Size, Cue)? {
 fn cue_for(people: [Performer], actions: [Action?], who: Size) -> Cue? {
   require who < people.size, actions.size == people.size
   claim if result is some(cue) { is_fair(cue, people, actions, who) }
+  claim if result is some(cue) { is_first_noticed(cue, people, actions, who) }
+  claim if result is some(cue) { has_no_cue_before(people, actions, who, cue.start) }
   claim if result is none { has_nothing_to_go_by(people, actions, who) }
 
   unaided = unaided_cue(people, who)
   var best: Cue? = none
   for other, action in actions {
+    invariant every earlier in 0..other {
+      if could_follow(people, actions, who, earlier) and actions[earlier] is some(example) {
+        best is some(cue)
+          and cue.start <= example.cue.start + reaction_time(people[who], people[earlier])
+      }
+    }
+
     example = action else continue
     if unaided is some(own) and own.start <= example.cue.start { continue }
     if not sees(people, who, other) { continue }
@@ -192,6 +314,9 @@ fn unaided_cue(people: [Performer], who: Size) -> Cue? {
 // The more people someone can see, the longer they hope that one of them will move. So it's the
 // front row that gives in first, and its hesitation spreads backward.
 fn guessing_time(people: [Performer], who: Size) -> Size {
+  require who < people.size
+  claim result == gives_up_at(people, who)
+
   var time: Size = people[who].patience
   for other in 0..people.size {
     if sees(people, who, other) { time += 4 }
@@ -202,6 +327,9 @@ fn guessing_time(people: [Performer], who: Size) -> Size {
 
 // A wrong habit gives way to an experienced member who stands close by, in plain view.
 fn is_contradicted(people: [Performer], who: Size, kept: Memory) -> Bool {
+  require who < people.size
+  claim result == (kept.version is :wrong(_) and sees_close_teacher(people, who))
+
   if kept.version.is_right() { return false }
   for other, person in people {
     if is_close_teacher(people[who], person) and sees(people, who, other) { return true }

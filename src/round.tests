@@ -56,6 +56,19 @@ test "a model is trusted over a hazy memory, even a distant one" {
   expect outcome([at(0, 0, :by_heart), at(8, 4, recalls(old_mistake, 7))])[1] == "copies 0 at 15"
 }
 
+test "a sure learner needs no model, but one who is nearly sure does" {
+  expect outcome([at(4, 0, :by_heart), at(4, 1, recalls(:right, 8))])[1] == "habit at 0"
+  expect outcome([at(4, 0, :by_heart), at(4, 1, recalls(:right, 7))])[1] == "copies 0 at 2"
+}
+
+test "two who give up hope at the same moment both guess" {
+  hazy = recalls(:right, 2)
+  expect outcome([Performer { ..at(4, 0, hazy), patience: 14 }, at(4, 1, hazy)])
+    == ["guess at 14", "guess at 14"]
+  expect outcome([Performer { ..at(4, 0, hazy), patience: 13 }, at(4, 1, hazy)])
+    == ["guess at 13", "copies 0 at 16"]
+}
+
 test "a sure learner leads on the count" {
   expect outcome([at(4, 0, recalls(:right, 8)), at(4, 1)]) == ["habit at 0", "copies 0 at 3"]
 }
