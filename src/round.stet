@@ -34,6 +34,7 @@ pub type Round {
   claim every who in 0..@people.size { has_fair_cue(@people, @actions, who) }
   claim every who in 0..@people.size { follows_first_noticed(@people, @actions, who) }
   claim every who in 0..@people.size { has_true_history(@people, @actions, who, @morning) }
+  claim every who in 0..@people.size { slips_only_at_risk(@people, @actions, who) }
   claim every who in 0..@people.size {
     (@actions[who] is none) == has_nothing_to_go_by(@people, @actions, who)
   }
@@ -157,6 +158,17 @@ spec fn extends(made: Mistake, seen: Mistake, who: Int, morning: Int) -> Bool {
     and made.copiers == seen.copiers + [last]
 }
 
+// A sure memory is never forgotten, and a close teacher is never misread.
+spec fn slips_only_at_risk(people: [Performer], actions: [Action?], who: Int) -> Bool {
+  action = actions[who] else return true
+  match action.cue.source {
+    :heart | :guess => true
+    :habit => people[who].knowledge is :remembered(kept) and action.version == kept.version
+    :model(model) => model < people.size
+      and if is_close_teacher(people[who], people[model]) { action.version is :right }
+  }
+}
+
 spec fn has_nothing_to_go_by(people: [Performer], actions: [Action?], who: Int) -> Bool {
   people[who].knowledge is :nothing and every other in 0..people.size {
     actions[other] is none or not is_in_view(people, who, other)
@@ -192,6 +204,16 @@ pub proof fn only_the_sure_start_on_the_count(round: Round, who: Size) {
   }
 }
 
+// Whatever someone remembers, and whoever else they can see, a close teacher puts them right.
+pub proof fn a_close_teacher_is_enough(round: Round, who: Size, teacher: Size) {
+  require who < round.people.size, teacher < round.people.size
+  require round.people[teacher].knowledge is :by_heart
+  require round.people[who].spot.distance_squared(round.people[teacher].spot) <= 5
+  claim if is_in_view(round.people, who, teacher) {
+    round.actions[who] is some(done) and done.version is :right
+  }
+}
+
 pub fn sees(people: [Performer], who: Size, other: Size) -> Bool {
   require who < people.size, other < people.size
   claim result == is_in_view(people, who, other)
@@ -214,6 +236,8 @@ pub fn Round.new(take people: List<Performer>, morning: Size) -> Round {
     invariant every each_one in 0..people.size {
       has_true_history(people, actions, each_one, morning)
     }
+
+    invariant every each_one in 0..people.size { slips_only_at_risk(people, actions, each_one) }
 
     // Time only goes forward, so nobody who starts later would have been a better model.
     invariant every each_one in 0..people.size { follows_first_noticed(people, actions, each_one) }

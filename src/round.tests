@@ -94,6 +94,18 @@ test "a wrong habit gives way only to a close teacher in view" {
     == "copies 1 at 2"
 }
 
+test "a sure memory is never forgotten, but one that's nearly sure can be" {
+  expect outcome([Performer { ..at(4, 0, recalls(:right, 8)), luck: 0 }]) == ["habit at 0"]
+  expect outcome([Performer { ..at(4, 0, recalls(:right, 7)), luck: 0 }])
+    == ["guess at 10, wrong from 0"]
+}
+
+test "a teacher is close as far as a knight's move, and no farther" {
+  stubborn = Performer { ..at(4, 3, recalls(old_mistake, 10)), luck: 0 }
+  expect outcome([stubborn, at(5, 1, :by_heart)])[0] == "copies 1 at 2"
+  expect outcome([stubborn, at(6, 1, :by_heart)])[0] == "habit at 0, wrong from 9"
+}
+
 expect outcome([]).is_empty()
 
 test "nobody could have followed someone sooner" (people: List<Performer>) {
