@@ -2,8 +2,9 @@
 import random { Rng }
 import ./group { Formation, Person, Teacher }
 import ./lawn { Facing }
-import ./memory { Memory, Practice, Version }
-import ./round { Action, Knowledge, Patience, Performer, Round }
+import ./learning
+import ./memory { Memory, Version }
+import ./round { Knowledge, Patience, Performer, Round }
 import ./routine { Count, Move, Routine }
 
 // The last few in the group have never been before. The other learners have hazy memories.
@@ -86,35 +87,13 @@ pub fn Park.practice(edit self) -> Morning {
     for person, action in this_round.actions {
       done = action else continue
       facings[person] = @move_made(count, done.version).facing_after(facings[person])
-      learn(edit @minds[person].knowledge[count], done)
+      learning.learn(edit @minds[person].knowledge[count], done)
     }
 
     rounds.push(this_round)
   }
 
   rounds
-}
-
-fn learn(edit knowledge: Knowledge, done: Action) {
-  claim (knowledge is :by_heart) == (old knowledge is :by_heart)
-  claim knowledge is not :nothing
-
-  // Nothing is remembered that wasn't done, and a mistake's history is kept as it was.
-  claim if knowledge is :remembered(now) {
-    now.version == done.version
-      or (old knowledge is :remembered(before) and now.version == before.version)
-  }
-
-  practice: Practice = if done.cue.source is :model(_) { :copying } else { :recalling }
-  knowledge = match knowledge {
-    :by_heart => :by_heart
-    :nothing => :remembered(memory.practiced(none, done.version, practice))
-    // Someone who misremembers a move doesn't know it, so from then on that's how they recall it.
-    :remembered(kept) if practice is :recalling and kept.version != done.version => {
-      :remembered(Memory { ..kept, version: done.version })
-    }
-    :remembered(kept) => :remembered(memory.practiced(kept, done.version, practice))
-  }
 }
 
 // Of all the learners' moves, how many they're sure of.
