@@ -1,6 +1,6 @@
 // What doing a move leaves someone knowing.
 import ./memory { Memory, Practice, Version }
-import ./round { Action, Knowledge }
+import ./round { Action, Knowledge, Round }
 
 pub fn learn(edit knowledge: Knowledge, done: Action) {
   claim has_learned(old knowledge, done, knowledge)
@@ -42,6 +42,13 @@ pub spec fn has_learned(before: Knowledge, done: Action, after: Knowledge) -> Bo
       remembers(after, done.version, 1)
     }
   }
+}
+
+// Whether this is what someone takes away from a round. Waiting teaches them nothing.
+pub spec fn is_carried(round: Round, person: Int, after: Knowledge) -> Bool {
+  before = round.people[person].knowledge
+  done = round.actions[person] else return after == before
+  has_learned(before, done, after)
 }
 
 spec fn remembers(knowledge: Knowledge, version: Version, strength: Int) -> Bool {

@@ -4,14 +4,14 @@ import ./group { Formation, Person, Teacher }
 import ./lawn { Facing }
 import ./learning
 import ./memory { Memory, Version }
-import ./round { Knowledge, Patience, Performer, Round }
+import ./round { Knowledge, Luck, Patience, Performer, Round }
 import ./routine { Count, Move, Routine }
 
 // The last few in the group have never been before. The other learners have hazy memories.
 const newcomer_count = 4
 
 // `knowledge` has an item for each move of the routine.
-data Mind { patience: Patience, knowledge: List<Knowledge> }
+data Mind { patience: Patience, knowledge: List<Knowledge> } where knowledge.size == routine.length
 
 // A round for each move of the routine.
 pub type Morning = List<Round> where it.size == routine.length
@@ -23,17 +23,45 @@ pub type Park {
   minds: List<Mind>,
   rng: Rng,
 }
+  claim @minds.size == group.size
+  claim every person in 0..group.size { is_mind_of(person, @minds[person]) }
+
+  // What's known at the end of one morning is what's known at the start of the next.
+  claim every method except [practice] { knows_the_same(old self, self) }
+
+pub spec fn knows_the_same(before: Park, after: Park) -> Bool {
+  after.minds == before.minds
+    and after.mornings_done == before.mornings_done
+    and after.routine == before.routine
+}
+
+// The first three know every move by heart, and nobody else knows any that way.
+spec fn is_mind_of(person: Int, mind: Mind) -> Bool {
+  every count in 0..routine.length { (mind.knowledge[count] is :by_heart) == (person < 3) }
+}
 
 pub fn Park.new(seed: Int) -> Park {
   var rng = random.new(seed)
   moves = routine.invent(edit rng)
   formation = Formation(edit rng)
-  minds = List.filled_by(group.size, person => Mind {
-    patience: rng.between(7, 10),
-    knowledge: moves.map(move => first_knowledge(person, move, edit rng)),
-  })
+  var minds = List<Mind>()
+  for person in 0..group.size {
+    invariant minds.size == person
+    invariant every earlier in 0..person { is_mind_of(earlier, minds[earlier]) }
+
+    minds.push(Mind(person, moves, edit rng))
+  }
 
   Park { routine: moves, formation, minds, rng }
+}
+
+fn Mind.new(person: Person, moves: Routine, edit rng: Rng) -> Mind {
+  claim is_mind_of(person, result)
+
+  patience = rng.between(7, 10)
+  var knowledge = List<Knowledge>()
+  for move in moves { knowledge.push(first_knowledge(person, move, edit rng)) }
+  Mind { patience, knowledge }
 }
 
 // The turns are the easiest part to remember.
@@ -70,30 +98,132 @@ pub fn Park.preview(self, facing: Facing) -> Round {
 
 // Goes through the routine once. Everyone learns from what they do.
 pub fn Park.practice(edit self) -> Morning {
-  claim @formation == old @formation
+  claim @formation == old @formation and @routine == old @routine
+  claim @mornings_done == old @mornings_done + 1
+  claim is_next_morning(old self, result)
+  claim every count in 0..routine.length {
+    every person in 0..group.size {
+      learning.is_carried(result[count], person, @minds[person].knowledge[count])
+    }
+  }
+
+  // The experienced members do every move right, and on the count.
+  claim every count in 0..routine.length {
+    every teacher in 0..3 {
+      result[count].actions[teacher] is some(done)
+        and done.version is :right
+        and done.cue.start == 0
+    }
+  }
+
+  morning = @perform()
+  for person in 0..group.size {
+    invariant @minds.size == group.size
+    invariant every later in person..group.size { @minds[later] == (old @minds)[later] }
+    invariant every count in 0..routine.length {
+      every earlier in 0..person {
+        learning.is_carried(morning[count], earlier, @minds[earlier].knowledge[count])
+      }
+    }
+
+    @minds[person].learn_from(morning, person)
+  }
 
   @mornings_done += 1
+  morning
+}
+
+// Each move of the morning starts from where people stand, what they knew at dawn, and the way that
+// the last move left them facing.
+spec fn is_next_morning(park: Park, rounds: [Round]) -> Bool {
+  every count in 0..rounds.size {
+    is_set_in(park, count, rounds[count]) and every person in 0..group.size {
+      rounds[count].people[person].facing == facing_after(park.routine, rounds, count, person)
+    }
+  }
+}
+
+spec fn is_set_in(park: Park, count: Int, round: Round) -> Bool {
+  round.morning == park.mornings_done + 1
+    and round.people.size == group.size
+    and every person in 0..group.size {
+      round.people[person].spot == park.formation.spots[person]
+        and round.people[person].knowledge == park.minds[person].knowledge[count]
+    }
+}
+
+// How someone faces once this many moves are done. Only a turn that they make changes it.
+spec fn facing_after(moves: [Move], rounds: [Round], moves_done: Int, person: Int) -> Facing {
+  if moves_done == 0 { return :north }
+  last = rounds[moves_done - 1]
+  if moves[moves_done - 1] is :turn(toward) and last.actions[person] is some(done) {
+    if done.version is :right { toward } else { toward.opposite() }
+  } else {
+    last.people[person].facing
+  }
+}
+
+// No move comes up twice, so nothing that's learned in a morning is needed before the next.
+fn Park.perform(edit self) -> Morning {
+  claim identical(self, Park { ..old self, rng: @rng })
+  claim is_next_morning(old self, result)
+
   var rounds = List<Round>(), facings = List.filled(group.size, routine.opening_facing)
   for count in 0..routine.length {
-    performers = List.filled_by(group.size, person => Performer {
-      spot: @formation.spots[person],
-      facing: facings[person],
-      knowledge: @minds[person].knowledge[count],
-      patience: @minds[person].patience,
-      luck: @rng.below(100),
-    })
-
-    this_round = Round(performers, @mornings_done)
-    for person, action in this_round.actions {
-      done = action else continue
-      facings[person] = @move_made(count, done.version).facing_after(facings[person])
-      learning.learn(edit @minds[person].knowledge[count], done)
+    invariant rounds.size == count and facings.size == group.size
+    invariant is_next_morning(old self, rounds)
+    invariant every person in 0..group.size {
+      facings[person] == facing_after(@routine, rounds, count, person)
     }
+
+    lucks = List.filled_by(group.size, _ => Luck(@rng.below(100)))
+    this_round = @round_for(count, facings, lucks)
+    facings = List.filled_by(group.size, person => {
+      done = this_round.actions[person] else return facings[person]
+      @move_made(count, done.version).facing_after(facings[person])
+    })
 
     rounds.push(this_round)
   }
 
   rounds
+}
+
+fn Park.round_for(self, count: Count, facings: [Facing], lucks: [Luck]) -> Round {
+  claim is_set_in(self, count, result)
+  claim every person in 0..group.size { result.people[person].facing == facings[person] }
+
+  performers = List.filled_by(group.size, person => Performer {
+    spot: @formation.spots[person],
+    facing: facings[person],
+    knowledge: @minds[person].knowledge[count],
+    patience: @minds[person].patience,
+    luck: lucks[person],
+  })
+
+  Round(performers, @mornings_done + 1)
+}
+
+fn Mind.learn_from(edit self, morning: Morning, person: Person) {
+  proved require every count in 0..routine.length {
+    morning[count].people.size == group.size
+      and morning[count].people[person].knowledge == @knowledge[count]
+  }
+
+  claim every count in 0..routine.length {
+    learning.is_carried(morning[count], person, @knowledge[count])
+  }
+
+  for count in 0..routine.length {
+    invariant every earlier in 0..count {
+      learning.is_carried(morning[earlier], person, @knowledge[earlier])
+    }
+
+    invariant every later in count..routine.length { @knowledge[later] == (old @knowledge)[later] }
+
+    done = morning[count].actions[person] else continue
+    learning.learn(edit @knowledge[count], done)
+  }
 }
 
 // Of all the learners' moves, how many they're sure of.

@@ -89,6 +89,9 @@ test "each round starts from where people stand, how they last turned and what t
       expect performer.spot == park.formation.spots[person] and performer.facing == facing
       expect performer.knowledge == before.knowledge(person, count)
       if person < 3 { expect action?.version == :right and action?.cue.start == 0 }
+      var learned = copy performer.knowledge
+      if action is some(done) { learning.learn(edit learned, done) }
+      expect park.knowledge(person, count) == learned
       if action is none { expect park.knowledge(person, count) is :nothing }
       if park.routine[count] is :turn(toward) and action is some(done) {
         facing = if done.version is :right { toward } else { toward.right().right() }
