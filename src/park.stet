@@ -1,6 +1,7 @@
 // The group from one morning to the next.
 import random { Rng }
 import ./group { Formation, Person, Teacher }
+import ./history
 import ./lawn { Facing }
 import ./learning
 import ./memory { Memory, Version }
@@ -22,9 +23,18 @@ pub type Park {
   pub readonly mornings_done: Size = 0,
   minds: List<Mind>,
   rng: Rng,
+  past: ProofOnly<List<List<Round>>> = proof_only([]),  // every morning that has been practiced
 }
   claim @minds.size == group.size
   claim every person in 0..group.size { is_mind_of(person, @minds[person]) }
+  claim @past.size == @mornings_done
+
+  // Every mistake that's remembered leads back, through copies that really happened, to its maker.
+  claim every count in 0..routine.length {
+    every person in 0..group.size {
+      history.is_memory_traced(@minds[person].knowledge[count], person, @past, count)
+    }
+  }
 
   // What's known at the end of one morning is what's known at the start of the next.
   claim every method except [practice] { knows_the_same(old self, self) }
@@ -33,11 +43,18 @@ pub spec fn knows_the_same(before: Park, after: Park) -> Bool {
   after.minds == before.minds
     and after.mornings_done == before.mornings_done
     and after.routine == before.routine
+    and after.past == before.past
 }
 
 // The first three know every move by heart, and nobody else knows any that way.
 spec fn is_mind_of(person: Int, mind: Mind) -> Bool {
   every count in 0..routine.length { (mind.knowledge[count] is :by_heart) == (person < 3) }
+}
+
+spec fn has_no_mistakes(mind: Mind) -> Bool {
+  every known in mind.knowledge {
+    if known is :remembered(kept) { kept.version is :right }
+  }
 }
 
 pub fn Park.new(seed: Int) -> Park {
@@ -48,6 +65,7 @@ pub fn Park.new(seed: Int) -> Park {
   for person in 0..group.size {
     invariant minds.size == person
     invariant every earlier in 0..person { is_mind_of(earlier, minds[earlier]) }
+    invariant every earlier in 0..person { has_no_mistakes(minds[earlier]) }
 
     minds.push(Mind(person, moves, edit rng))
   }
@@ -56,7 +74,7 @@ pub fn Park.new(seed: Int) -> Park {
 }
 
 fn Mind.new(person: Person, moves: Routine, edit rng: Rng) -> Mind {
-  claim is_mind_of(person, result)
+  claim is_mind_of(person, result) and has_no_mistakes(result)
 
   patience = rng.between(7, 10)
   var knowledge = List<Knowledge>()
@@ -107,6 +125,16 @@ pub fn Park.practice(edit self) -> Morning {
     }
   }
 
+  // Every mistake that's made can be traced too.
+  claim @past == old @past + [result]
+  claim every count in 0..routine.length {
+    every person in 0..group.size {
+      if result[count].actions[person] is some(done) {
+        history.is_traced(done.version, person, @past, count)
+      }
+    }
+  }
+
   // The experienced members do every move right, and on the count.
   claim every count in 0..routine.length {
     every teacher in 0..3 {
@@ -117,6 +145,17 @@ pub fn Park.practice(edit self) -> Morning {
   }
 
   morning = @perform()
+  prove every count in 0..routine.length {
+    every person in 0..group.size {
+      history.is_memory_traced(@minds[person].knowledge[count], person, @past + [morning], count)
+        and if morning[count].actions[person] is some(done) {
+          history.is_traced(done.version, person, @past + [morning], count)
+        }
+    }
+  } by {
+    history.morning_is_traced(@past, morning, count, person)
+  }
+
   for person in 0..group.size {
     invariant @minds.size == group.size
     invariant every later in person..group.size { @minds[later] == (old @minds)[later] }
@@ -130,6 +169,7 @@ pub fn Park.practice(edit self) -> Morning {
   }
 
   @mornings_done += 1
+  @past = proof_only(@past + [morning])
   morning
 }
 

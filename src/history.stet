@@ -1,0 +1,110 @@
+// What it means for a mistake's history to be true, and why it always is. Nothing here is built.
+// `past` has every morning so far, each with a round for every move.
+import ./memory { Link, Mistake, Version }
+import ./round { Knowledge, Round }
+
+// `person` has this version of the move. If it's wrong, its history starts with someone who really
+// slipped, and goes from each model to someone who really copied them, until it ends with `person`.
+pub spec fn is_traced(version: Version, person: Int, past: [List<Round>], count: Int) -> Bool {
+  :wrong(mistake) = version else return true
+  slipped(mistake.origin, past, count)
+    and link_at(mistake, mistake.copiers.size).person == person
+    and every at in 0..mistake.copiers.size {
+      copied(mistake.copiers[at], link_at(mistake, at), mistake.origin, past, count)
+    }
+}
+
+pub spec fn is_memory_traced(
+  known: Knowledge,
+  person: Int,
+  past: [List<Round>],
+  count: Int,
+) -> Bool {
+  if known is :remembered(kept) { is_traced(kept.version, person, past, count) } else { true }
+}
+
+// Who had the mistake after it had been copied this many times.
+pub spec fn link_at(mistake: Mistake, copies: Int) -> Link {
+  if copies == 0 { mistake.origin } else { mistake.copiers[copies - 1] }
+}
+
+spec fn round_at(link: Link, past: [List<Round>], count: Int) -> Round? {
+  morning = try past.get(link.morning - 1)
+  round = try morning.get(count)
+  if link.person < round.actions.size { round } else { none }
+}
+
+// They did the move wrong that morning, though what they went by was right.
+spec fn slipped(maker: Link, past: [List<Round>], count: Int) -> Bool {
+  round = round_at(maker, past, count) else return false
+  done = round.actions[maker.person] else return false
+  done.version is :wrong(_) and match done.cue.source {
+    :heart => false
+    :habit | :guess =>
+      round.people[maker.person].knowledge is :remembered(kept) and kept.version is :right
+    :model(model) => round.actions[model] is some(example) and example.version is :right
+  }
+}
+
+// They followed `giver` that morning, who had the mistake by then, and both of them made it.
+spec fn copied(copier: Link, giver: Link, origin: Link, past: [List<Round>], count: Int) -> Bool {
+  round = round_at(copier, past, count) else return false
+  done = round.actions[copier.person] else return false
+  done.cue.source == :model(giver.person)
+    and giver.morning <= copier.morning
+    and done.version.origin() == origin
+    and round.actions[giver.person] is some(example)
+    and example.version.origin() == origin
+}
+
+// Another morning makes no history false.
+proof fn stays_traced(
+  known: Knowledge,
+  person: Int,
+  past: [List<Round>],
+  today: List<Round>,
+  count: Int,
+) {
+  require is_memory_traced(known, person, past, count)
+  claim is_memory_traced(known, person, past + [today], count)
+}
+
+// If the histories that people brought to today's round were true, so is that of what each one did.
+// It goes back from learner to model, which ends because each model started earlier.
+proof fn actions_are_traced(past: [List<Round>], count: Int, round: Round, person: Int) {
+  require past.size == round.morning, past.size > 0
+  require 0 <= count < past[past.size - 1].size, past[past.size - 1][count] == round
+  require 0 <= person < round.people.size
+  require every who in 0..round.people.size {
+    is_memory_traced(round.people[who].knowledge, who, past, count)
+  }
+
+  claim if round.actions[person] is some(done) { is_traced(done.version, person, past, count) }
+  decreases round.actions[person]?.cue.start else 0
+
+  if round.actions[person] is some(done) and done.cue.source is :model(model) {
+    actions_are_traced(past, count, round, model)
+  }
+}
+
+// After another morning, what someone remembered before it can be traced, and so can what they did.
+pub proof fn morning_is_traced(past: [List<Round>], today: List<Round>, count: Int, person: Int) {
+  require 0 <= count < today.size, today[count].morning == past.size + 1
+  require 0 <= person < today[count].people.size
+  require every who in 0..today[count].people.size {
+    is_memory_traced(today[count].people[who].knowledge, who, past, count)
+  }
+
+  claim is_memory_traced(today[count].people[person].knowledge, person, past + [today], count)
+  claim if today[count].actions[person] is some(done) {
+    is_traced(done.version, person, past + [today], count)
+  }
+
+  prove every who in 0..today[count].people.size {
+    is_memory_traced(today[count].people[who].knowledge, who, past + [today], count)
+  } by {
+    stays_traced(today[count].people[who].knowledge, who, past, today, count)
+  }
+
+  actions_are_traced(past + [today], count, today[count], person)
+}
