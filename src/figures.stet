@@ -31,6 +31,8 @@ fn heading(step: Step, facing: Facing) -> Facing {
 
 // Shows `person` `tick` ticks into a round, in which the routine calls for `move`.
 pub fn during(round: Round, move: Move, person: Person, tick: Size) -> Figure {
+  claim shows(result, round, person, tick)
+
   performer = round.people[person]
   at_rest = Figure {
     person,
@@ -56,7 +58,28 @@ pub fn during(round: Round, move: Move, person: Person, tick: Size) -> Figure {
   making(started, if started.is_mistaken { move.mistaken() } else { move }, phase)
 }
 
+// A figure stays just as it was until its owner starts, and is then seen to move until the round is
+// over. Only someone who never starts is marked as waiting.
+pub spec fn shows(figure: Figure, round: Round, person: Int, tick: Int) -> Bool {
+  performer = round.people[person]
+  figure.person == person
+    and figure.spot == performer.spot
+    and figure.is_waiting == (round.actions[person] is none and tick >= playback.waiting_shows_at)
+    and if round.actions[person] is some(done) and done.cue.start <= tick {
+      is_moving(figure) == (not playback.is_over(round, tick))
+        and figure.is_mistaken == (done.version is :wrong(_))
+    } else {
+      not is_moving(figure) and figure.facing == performer.facing and not figure.is_mistaken
+    }
+}
+
+pub spec fn is_moving(figure: Figure) -> Bool {
+  figure.posture != scene.standing or figure.shift != (0, 0)
+}
+
 pub fn making(take figure: Figure, move: Move, phase: Phase) -> Figure {
+  claim is_moving(result) == (phase is :easing_in | :holding | :easing_out)
+
   (stance, reach) = match phase {
     :still | :finished => (scene.standing, 0)
     :easing_in | :easing_out => (easing, 1)

@@ -24,6 +24,9 @@ pub fn phase(round: Round, person: Size, tick: Size) -> Phase {
   claim (result is not :still)
     == (round.actions[person] is some(action) and action.cue.start <= tick)
 
+  // Everyone finishes together.
+  claim (result is :finished) == (round.actions[person] is not none and is_over(round, tick))
+
   action = round.actions[person] else return :still
   if tick < action.cue.start { return :still }
   if tick < action.cue.start + easing_ticks { return :easing_in }
@@ -48,7 +51,21 @@ pub proof fn nobody_is_shown_moving_first(round: Round, person: Size, model: Siz
   }
 }
 
+// A round is over once the last to start has had time to ease in, hold the move and ease out.
+pub spec fn is_over(round: Round, tick: Int) -> Bool {
+  have_started_by(round, tick - holding_ticks - 2 * easing_ticks)
+}
+
+spec fn have_started_by(round: Round, tick: Int) -> Bool {
+  shortest_spread <= tick and every action in round.actions {
+    if action is some(done) { done.cue.start <= tick }
+  }
+}
+
 fn release_tick(round: Round) -> Size {
+  claim have_started_by(round, result - holding_ticks - easing_ticks)
+  claim not have_started_by(round, result - holding_ticks - easing_ticks - 1)
+
   var last_start: Size = shortest_spread
   for action in round.actions {
     if action is some(done) { last_start = max(last_start, done.cue.start) }
@@ -96,6 +113,16 @@ pub fn Playback.fraction(self) -> F64 {
 
 // Returns false if the morning is over.
 pub fn Playback.advance(edit self) -> Bool {
+  // No tick is skipped, and no move is cut short.
+  claim @morning == old @morning
+  claim (result and @count == old @count and @tick == old @tick + 1)
+    or (is_over((old self).round(), old @tick)
+      and if result {
+        @count == old @count + 1 and @tick == 0
+      } else {
+        @count == routine.length - 1
+      })
+
   if @tick + 1 < @ticks_in_round() {
     @tick += 1
   } else {

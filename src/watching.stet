@@ -25,6 +25,11 @@ pub fn handle_keys(edit app: App) {
 }
 
 pub fn describe(app: App, playback: Playback) -> Page {
+  claim result.scene.figures.size == group.size
+  claim every person in 0..group.size {
+    figures.shows(result.scene.figures[person], playback.round(), person, playback.tick)
+  }
+
   round = playback.round()
   move = app.park.routine[playback.count]
   pace = if playback.is_paused { "paused" } else { app.speed.title }
@@ -57,6 +62,26 @@ pub fn describe(app: App, playback: Playback) -> Page {
       ("+-", "speed"),
       ("enter", "skip"),
     ],
+  }
+}
+
+// If a learner is moving on one page, their model was already moving on the page before.
+pub proof fn nobody_is_drawn_moving_first(
+  app: App,
+  earlier: Playback,
+  now: Playback,
+  person: Person,
+  model: Person,
+) {
+  require earlier.round() == now.round(), now.round().people.size == group.size
+  require now.round().actions[person] is some(done) and done.cue.source == :model(model)
+  claim if describe(app, now) returns page {
+    if figures.is_moving(page.scene.figures[person]) {
+      now.tick > 0
+        and if describe(app, earlier) returns page_before {
+          earlier.tick != now.tick - 1 or figures.is_moving(page_before.scene.figures[model])
+        }
+    }
   }
 }
 
