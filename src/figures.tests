@@ -1,5 +1,6 @@
 import ./lawn { Spot }
 import ./park { Park }
+import ./playback { Playback }
 import ./round { Performer }
 import ./routine { Pose }
 
@@ -48,6 +49,33 @@ test "a figure stands still until its start, and ends facing as the next move be
       }
     }
   }
+}
+
+test "everyone holds the move that they made, in the color of how late they were" {
+  var park = Park(each(1..=3))
+  var playback = Playback(park.practice()), mistakes = 0
+  playback.is_paused = true
+  for count, move in park.routine {
+    playback.jump(count - playback.count)
+    for person, performer in playback.round().people {
+      done = playback.round().actions[person] else continue
+      is_mistaken = done.version is :wrong(_)
+      color = palette.hesitation(done.cue.start).color
+      upright = Figure {
+        person,
+        spot: performer.spot,
+        facing: performer.facing,
+        color,
+        is_mistaken,
+      }
+
+      expect during(playback.round(), move, person, playback.tick)
+        == making(upright, if is_mistaken { move.mistaken() } else { move }, :holding)
+      if is_mistaken { mistakes += 1 }
+    }
+  }
+
+  expect mistakes > 0
 }
 
 test "a sight line grows from the model to the learner, and fades after a turn" {

@@ -1,33 +1,6 @@
 import ./group
 import ./lawn { Spot }
-
-const up = "\x1b[A"
-const down = "\x1b[B"
-const right = "\x1b[C"
-const left = "\x1b[D"
-
-// Runs the view with no terminal.
-type Viewer { app: App, session: ui.Session }
-
-fn Viewer.new(seed: Int = 1, size: (Int, Int) = (80, 24)) -> Viewer {
-  Viewer { app: App(seed), session: ui.Session.new(size) }
-}
-
-// Returns the text on the screen after these keys are typed.
-fn Viewer.press(edit self, keys: Str) -> Text {
-  @session.send_keys(keys)
-  @session.render((edit provider) => with ui.View = edit provider { show(edit @app) }).text()
-}
-
-// Lets time pass, a frame at a time, and returns the text on the screen.
-fn Viewer.wait(edit self, time: Duration) -> Text {
-  for _ in 0..time.ms() / 90 {
-    @session.advance(90ms)
-    _ = @press("")
-  }
-
-  @press("")
-}
+import ./viewer { Viewer, down, left, right, up }
 
 test "the arrows move the chosen teacher" {
   var viewer = Viewer()

@@ -1,0 +1,67 @@
+// Helpers for the tests that type keys and read the screen.
+import extra/term_ui as ui
+import extra/tui { Frame, Style }
+import ./app { App }
+import ./lawn { Spot }
+import ./view
+
+pub const up = "\x1b[A"
+pub const down = "\x1b[B"
+pub const right = "\x1b[C"
+pub const left = "\x1b[D"
+
+// Runs the view with no terminal.
+pub data Viewer { app: App, session: ui.Session }
+
+pub fn Viewer.new(seed: Int = 1, size: (Int, Int) = (80, 24)) -> Viewer {
+  Viewer { app: App(seed), session: ui.Session.new(size) }
+}
+
+// Returns the text on the screen after these keys are typed.
+pub fn Viewer.press(edit self, keys: Str) -> Text {
+  @session.send_keys(keys)
+  @render().text()
+}
+
+fn Viewer.render(edit self) -> Frame {
+  @session.render((edit provider) => with ui.View = edit provider { view.show(edit @app) })
+}
+
+// Lets time pass, a frame at a time, and returns the text on the screen.
+pub fn Viewer.wait(edit self, time: Duration) -> Text {
+  for _ in 0..time.ms() / 90 {
+    @session.advance(90ms)
+    _ = @press("")
+  }
+
+  @press("")
+}
+
+data Cell { glyph: Char = ' ', style: Style = Style {} }
+
+// A screen of 80 by 24, on which each spot is 6 cells wide and 3 tall.
+pub type Screen { rows: List<List<Cell>> }
+
+pub fn Viewer.look(edit self) -> Screen {
+  Screen {
+    rows: @render().runs().map(runs => runs.flat_map(run => {
+      run.text.char_list().map(glyph => Cell { glyph, style: run.style })
+    })),
+  }
+}
+
+// The column and row of the chest of whoever stands there.
+fn chest(spot: Spot) -> (Int, Int) { (6 + 6 * spot.x, 4 + 3 * spot.y) }
+
+fn Screen.near(self, spot: Spot, across: Int, below: Int) -> Cell {
+  (column, row) = chest(spot)
+  @rows[row + below][column + across]
+}
+
+// The head and chest of someone who hasn't stepped away.
+pub fn Screen.body_at(self, spot: Spot) -> List<Text> {
+  [-1, 0].map(below => [-1, 0, 1].map(across => "{@near(spot, across, below).glyph}").join(""))
+}
+
+// A ? or a ! goes here.
+pub fn Screen.mark_at(self, spot: Spot) -> Char { @near(spot, 2, -1).glyph }

@@ -1,0 +1,41 @@
+import ./lawn { Facing }
+import ./viewer { Viewer }
+
+fn standing(person: Person, facing: Facing) -> List<Text> {
+  head = match facing {
+    :north => "▲"
+    :east => "►"
+    :south => "▼"
+    :west => "◄"
+  }
+
+  [" {head} ", "/{group.name(person)[..1]}\\"]
+}
+
+test "on the screen, everyone stands still until their start, which is after their model's" {
+  set_time_limit(120s)
+  var viewer = Viewer(each(1, 2))
+  _ = viewer.press(" \r ")
+  var has_moved = List.filled(routine.length, Set<Size>()), copies = 0
+  while copy viewer.app.mode is :watching(playback) {
+    (screen, round, had_moved) = (viewer.look(), playback.round(), copy has_moved[playback.count])
+    for person, performer in round.people {
+      action = round.actions[person]
+      is_as_before = screen.body_at(performer.spot) == standing(person, performer.facing)
+      expect (screen.mark_at(performer.spot) == '?') == (action is none and playback.tick >= 4)
+      if had_moved.has(person) { continue }
+
+      expect is_as_before == (action?.cue.start != playback.tick)
+      if is_as_before { continue }
+      has_moved[playback.count].add(person)
+      if action?.cue.source is some(:model(model)) {
+        expect had_moved.has(model)
+        copies += 1
+      }
+    }
+
+    _ = viewer.wait(90ms)
+  }
+
+  expect copies > 50
+}
