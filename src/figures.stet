@@ -105,8 +105,20 @@ pub fn making(take figure: Figure, move: Move, phase: Phase) -> Figure {
 // the learner does. It fades once they've turned, since the model may no longer be in front of
 // them.
 pub fn sight_lines(round: Round, tick: Size, is_turn: Bool = false) -> List<Thread> {
+  claim shows_copying(result, round, tick)
+
   var threads = List<Thread>()
   for person, action in round.actions {
+    invariant every thread in threads {
+      any learner in 0..person { is_line_to(thread, round, learner, tick) }
+    }
+
+    invariant every learner in 0..person {
+      if has_seen_model_move(round, learner, tick) {
+        any thread in threads { is_line_to(thread, round, learner, tick) }
+      }
+    }
+
     done = action else continue
     :model(model) = done.cue.source else continue
     example = round.actions[model] else panic("a model always moves")
@@ -128,4 +140,31 @@ pub fn sight_lines(round: Round, tick: Size, is_turn: Bool = false) -> List<Thre
   }
 
   threads
+}
+
+// There's a line to each learner whose model has started, and no other.
+pub spec fn shows_copying(threads: [Thread], round: Round, tick: Int) -> Bool {
+  (every thread in threads {
+    any learner in 0..round.people.size { is_line_to(thread, round, learner, tick) }
+  })
+    and every learner in 0..round.people.size {
+      if has_seen_model_move(round, learner, tick) {
+        any thread in threads { is_line_to(thread, round, learner, tick) }
+      }
+    }
+}
+
+spec fn has_seen_model_move(round: Round, learner: Int, tick: Int) -> Bool {
+  round.actions[learner] is some(done)
+    and done.cue.source is :model(model)
+    and round.actions[model] is some(example)
+    and example.cue.start < tick
+}
+
+spec fn is_line_to(thread: Thread, round: Round, learner: Int, tick: Int) -> Bool {
+  has_seen_model_move(round, learner, tick)
+    and round.actions[learner] is some(done)
+    and done.cue.source is :model(model)
+    and thread.from == round.people[model].spot
+    and thread.to == round.people[learner].spot
 }

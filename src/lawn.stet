@@ -9,6 +9,14 @@ pub type Row = Int where 0 <= it < rows
 // Column 0 is beside the pines, and row 0 is beside the pond.
 pub data Spot { x: Column, y: Row }
 
+pub fn all_spots() -> List<Spot> {
+  claim every spot: Spot { result.has(spot) }
+
+  spots = List.filled_by(columns * rows, at => Spot { x: at % columns, y: at / columns })
+  prove every spot: Spot { spots[spot.y * columns + spot.x] == spot }
+  spots
+}
+
 // The four sides of the lawn, clockwise.
 pub table Facing | dx: Int | dy: Int | landmark: Str {
   north          | 0       | -1      | "pond"

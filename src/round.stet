@@ -176,10 +176,12 @@ spec fn has_nothing_to_go_by(people: [Performer], actions: [Action?], who: Int) 
 }
 
 spec fn is_in_view(people: [Performer], who: Int, other: Int) -> Bool {
-  lawn.is_in_front(people[who].spot, people[who].facing, people[other].spot)
-    and every body in people {
-      not lawn.is_in_the_way(people[who].spot, people[other].spot, body.spot)
-    }
+  has_view_of(people, who, people[other].spot)
+}
+
+pub spec fn has_view_of(people: [Performer], who: Int, spot: Spot) -> Bool {
+  lawn.is_in_front(people[who].spot, people[who].facing, spot)
+    and every body in people { not lawn.is_in_the_way(people[who].spot, spot, body.spot) }
 }
 
 // A hazy memory is a last resort. It's used late, and only if nobody in view has moved by then.

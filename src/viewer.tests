@@ -1,6 +1,6 @@
 // Helpers for the tests that type keys and read the screen.
 import extra/term_ui as ui
-import extra/tui { Frame, Style }
+import extra/tui { Color, Frame, Style }
 import ./app { App }
 import ./lawn { Spot }
 import ./view
@@ -65,3 +65,6 @@ pub fn Screen.body_at(self, spot: Spot) -> List<Text> {
 
 // A ? or a ! goes here.
 pub fn Screen.mark_at(self, spot: Spot) -> Char { @near(spot, 2, -1).glyph }
+
+// The color of a corner of the spot, where no chest is ever drawn.
+pub fn Screen.ground_at(self, spot: Spot) -> Color { @near(spot, -3, -1).style.background }

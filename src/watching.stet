@@ -7,7 +7,7 @@ import ./group { Person }
 import ./lawn { Spot }
 import ./page { Page }
 import ./playback { Playback }
-import ./round { Round }
+import ./round { Round, has_view_of }
 import ./routine
 import ./scene { Scene }
 import ./story
@@ -29,6 +29,15 @@ pub fn describe(app: App, playback: Playback) -> Page {
   claim every person in 0..group.size {
     figures.shows(result.scene.figures[person], playback.round(), person, playback.tick)
   }
+
+  // The spots that are lit are just those that the chosen person can see.
+  claim result.scene.selected == app.watched
+  claim every spot: Spot {
+    result.scene.in_view.has(spot)
+      == (app.watched is some(person) and has_view_of(playback.round().people, person, spot))
+  }
+
+  claim figures.shows_copying(result.scene.threads, playback.round(), playback.tick)
 
   round = playback.round()
   move = app.park.routine[playback.count]
@@ -87,9 +96,9 @@ pub proof fn nobody_is_drawn_moving_first(
 
 // What someone could see as the move began.
 fn spots_in_view(round: Round, person: Person) -> List<Spot> {
+  claim every spot: Spot { result.has(spot) == has_view_of(round.people, person, spot) }
+
   eye = round.people[person]
   crowd = round.people.map(other => other.spot)
-  List
-    .filled_by(lawn.columns * lawn.rows, at => Spot { x: at % lawn.columns, y: at / lawn.columns })
-    .filter(spot => lawn.can_see(eye.spot, eye.facing, spot, crowd))
+  lawn.all_spots().filter(spot => lawn.can_see(eye.spot, eye.facing, spot, crowd))
 }

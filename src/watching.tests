@@ -1,5 +1,5 @@
 import ./lawn { Facing }
-import ./viewer { Viewer }
+import ./viewer { Viewer, down, right }
 
 fn standing(person: Person, facing: Facing) -> List<Text> {
   head = match facing {
@@ -38,4 +38,24 @@ test "on the screen, everyone stands still until their start, which is after the
   }
 
   expect copies > 50
+}
+
+test "on the screen, just the spots that someone can see are lit" {
+  var viewer = Viewer(each(1, 2)), hidden = 0
+  _ = viewer.press("  " + right.repeat(each(0, 4, 7, 10)))
+  :watching(playback) = copy viewer.app.mode else panic("a morning is playing")
+  (unlit, people) = (viewer.look(), playback.round().people)
+  for eye in people {
+    _ = viewer.press(down)
+    screen = viewer.look()
+    for spot in lawn.all_spots() {
+      is_ahead = lawn.is_in_front(eye.spot, eye.facing, spot)
+      is_hidden = people.any(body => lawn.is_in_the_way(eye.spot, spot, body.spot))
+      expect (screen.ground_at(spot) != unlit.ground_at(spot))
+        == (spot == eye.spot or (is_ahead and not is_hidden))
+      if is_ahead and is_hidden { hidden += 1 }
+    }
+  }
+
+  expect hidden > 0
 }
