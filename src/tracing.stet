@@ -3,7 +3,8 @@ import extra/term_ui as ui
 import ./app { App, Trace }
 import ./chart { Chart }
 import ./figures
-import ./group
+import ./group { Person }
+import ./lawn { Spot }
 import ./ledger { Entry }
 import ./page { Page }
 import ./palette
@@ -19,6 +20,9 @@ pub fn handle_keys(edit app: App) {
 }
 
 pub fn describe(app: App, trace: Trace) -> Page {
+  claim shows_spread(result.scene, trace.entry(), app.park.formation.spots)
+  claim result.chart.person == trace.entry().origin.person
+
   entry = trace.entry()
   move = app.park.routine[entry.count]
   longest =
@@ -36,7 +40,28 @@ pub fn describe(app: App, trace: Trace) -> Page {
   }
 }
 
+// Whoever first made the mistake is picked out, and those who have it now are marked. There's a
+// line wherever it passed from one person to another, and nowhere else.
+spec fn shows_spread(scene: Scene, entry: Entry, spots: [Spot]) -> Bool {
+  scene.selected == entry.origin.person
+    and scene.figures.size == group.size
+    and (every person in 0..group.size {
+      scene.figures[person].person == person
+        and scene.figures[person].spot == spots[person]
+        and scene.figures[person].is_mistaken == entry.carriers.has(person)
+    })
+    and every from: Person {
+      every to: Person {
+        scene.threads.any(thread => thread.from == spots[from] and thread.to == spots[to])
+          == ledger.passed_between(entry.copies, from, to)
+      }
+    }
+    and every thread in scene.threads { spots.has(thread.from) and spots.has(thread.to) }
+}
+
 fn family_tree(app: App, entry: Entry) -> Scene {
+  claim shows_spread(result, entry, app.park.formation.spots)
+
   spots = app.park.formation.spots
   facing = routine.facing_before(app.park.routine, entry.count)
   wrong_move = app.park.routine[entry.count].mistaken()

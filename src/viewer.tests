@@ -51,7 +51,7 @@ pub fn Viewer.look(edit self) -> Screen {
 }
 
 // The column and row of the chest of whoever stands there.
-fn chest(spot: Spot) -> (Int, Int) { (6 + 6 * spot.x, 4 + 3 * spot.y) }
+pub fn chest(spot: Spot) -> (Int, Int) { (6 + 6 * spot.x, 4 + 3 * spot.y) }
 
 fn Screen.near(self, spot: Spot, across: Int, below: Int) -> Cell {
   (column, row) = chest(spot)
@@ -68,3 +68,18 @@ pub fn Screen.mark_at(self, spot: Spot) -> Char { @near(spot, 2, -1).glyph }
 
 // The color of a corner of the spot, where no chest is ever drawn.
 pub fn Screen.ground_at(self, spot: Spot) -> Color { @near(spot, -3, -1).style.background }
+
+// A » goes here.
+pub fn Screen.is_picked_out(self, spot: Spot) -> Bool { @near(spot, -2, -1).glyph == '»' }
+
+// The column and row of each cell that's part of a dotted line.
+pub fn Screen.dots(self) -> List<(Int, Int)> {
+  var dots = List<(Int, Int)>()
+  for row, cells in @rows {
+    for column, cell in cells {
+      if cell.glyph is '⠁'..='⣿' { dots.push((column, row)) }
+    }
+  }
+
+  dots
+}

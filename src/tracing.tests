@@ -1,0 +1,41 @@
+import ./viewer { Viewer, chest, right }
+
+// Whether a cell is on the straight line between two people, give or take one.
+fn is_between(cell: (Int, Int), from: Spot, to: Spot) -> Bool {
+  (start, end) = (chest(from), chest(to))
+  for step in 0..=48 {
+    column = start.0 + (end.0 - start.0) * step / 48
+    row = start.1 + (end.1 - start.1) * step / 48
+    if (cell.0 - column).abs() <= 1 and (cell.1 - row).abs() <= 1 { return true }
+  }
+
+  false
+}
+
+test "on the screen, each mistake's maker is picked out, and its path is drawn" {
+  var viewer = Viewer(each(1..=3))
+  _ = viewer.press(" \r".repeat(4) + "m")
+  spots = copy viewer.app.park.formation.spots
+  mistakes = viewer.app.mistakes()
+  for entry in mistakes {
+    screen = viewer.look()
+
+    // The mark moves with someone who steps, so then it's the ground that tells.
+    is_step = viewer.app.park.routine[entry.count] is :step(_)
+    for person, spot in spots {
+      is_maker = person == entry.origin.person
+      expect (screen.ground_at(spot) == :rgb(66, 84, 74)) == is_maker
+      if not is_step {
+        expect screen.is_picked_out(spot) == is_maker
+        expect (screen.mark_at(spot) == '!') == entry.carriers.has(person)
+      }
+    }
+
+    (dots, hops) = (screen.dots(), entry.hops().map(((from, to)) => (spots[from], spots[to])))
+    expect dots.all(dot => hops.any(((from, to)) => is_between(dot, from, to)))
+    expect hops.all(((from, to)) => dots.any(dot => is_between(dot, from, to)))
+    _ = viewer.press(right)
+  }
+
+  expect mistakes.any(entry => entry.carriers[0] != entry.origin.person and entry.hops().size > 1)
+}
