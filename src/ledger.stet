@@ -1,7 +1,7 @@
 // The mistakes that are going around, each gathered under whoever first made it.
 import ./group { Person }
 import ./history
-import ./memory { Link, Mistake, Version }
+import ./memory { Link, Mistake }
 import ./park { Morning, Park }
 import ./routine { Count }
 
@@ -12,26 +12,113 @@ pub data Entry {
   copies: List<Mistake> = [],   // every history by which it reached them
 }
 
+// One person's mistake in one move.
+data Sighting { count: Count, person: Person, mistake: Mistake }
+
 // The most widespread come first.
 pub fn entries(park: Park, last_morning: Morning) -> List<Entry> {
-  var found = Map<(Count, Link), Entry>()
-  for count in 0..routine.length {
-    for person in 0..group.size {
-      var versions = List<Version>()
-      if last_morning[count].actions[person] is some(done) { versions.push(done.version) }
-      if park.knowledge(person, count) is :remembered(kept) { versions.push(kept.version) }
+  // Every mistake is listed, under its own origin.
+  claim every seen: Sighting {
+    if is_real(seen, park, last_morning) {
+      any entry in result { lists(entry, seen) }
+    }
+  }
 
-      for version in versions {
-        :wrong(mistake) = version else continue
-        edit entry =
-          found.get_or_insert((count, mistake.origin), Entry { count, origin: mistake.origin })
-        entry.carriers.push_unique(person)
-        entry.copies.push_unique(mistake)
+  // No history is given, and nobody is named, without cause.
+  claim every entry in result {
+    every mistake in entry.copies {
+      mistake.origin == entry.origin and any person in entry.carriers {
+        is_real(Sighting { count: entry.count, person, mistake }, park, last_morning)
       }
     }
   }
 
-  found.values().sorted_by(entry => -entry.carriers.size)
+  claim every entry in result {
+    every person in entry.carriers {
+      any mistake in entry.copies {
+        is_real(Sighting { count: entry.count, person, mistake }, park, last_morning)
+      }
+    }
+  }
+
+  gather(sightings(park, last_morning)).sorted_by(entry => -entry.carriers.size)
+}
+
+// They made this mistake that morning, or remember it now.
+spec fn is_real(seen: Sighting, park: Park, morning: Morning) -> Bool {
+  (morning[seen.count].actions.get(seen.person) is some(some(done))
+      and done.version == :wrong(seen.mistake))
+    or (park.knowledge(seen.person, seen.count) is :remembered(kept)
+      and kept.version == :wrong(seen.mistake))
+}
+
+spec fn lists(entry: Entry, seen: Sighting) -> Bool {
+  entry.count == seen.count
+    and entry.origin == seen.mistake.origin
+    and entry.carriers.has(seen.person)
+    and entry.copies.has(seen.mistake)
+}
+
+fn sightings(park: Park, morning: Morning) -> List<Sighting> {
+  claim every seen: Sighting { result.has(seen) == is_real(seen, park, morning) }
+
+  var found = List<Sighting>()
+  for count in 0..routine.length {
+    invariant every seen: Sighting {
+      found.has(seen) == (seen.count < count and is_real(seen, park, morning))
+    }
+
+    for person in 0..group.size {
+      invariant every seen: Sighting {
+        found.has(seen)
+          == ((seen.count < count or (seen.count == count and seen.person < person))
+            and is_real(seen, park, morning))
+      }
+
+      if morning[count].actions[person] is some(done) and done.version is :wrong(mistake) {
+        found.push(Sighting { count, person, mistake })
+      }
+
+      if park.knowledge(person, count) is :remembered(kept) and kept.version is :wrong(mistake) {
+        found.push(Sighting { count, person, mistake })
+      }
+    }
+  }
+
+  found
+}
+
+fn gather(all_seen: [Sighting]) -> List<Entry> {
+  claim every seen in all_seen {
+    any entry in result { lists(entry, seen) }
+  }
+
+  claim every entry in result { is_drawn_from(entry, all_seen) }
+
+  var found = Map<(Count, Link), Entry>()
+  for at, seen in all_seen {
+    invariant every key, entry in found { key == (entry.count, entry.origin) }
+    invariant every _, entry in found { is_drawn_from(entry, all_seen) }
+    invariant every earlier in all_seen[..at] {
+      found.get((earlier.count, earlier.mistake.origin)) is some(entry) and lists(entry, earlier)
+    }
+
+    (count, origin) = (seen.count, seen.mistake.origin)
+    edit entry = found.get_or_insert((count, origin), Entry { count, origin })
+    entry.carriers.push_unique(seen.person)
+    entry.copies.push_unique(seen.mistake)
+  }
+
+  found.values()
+}
+
+spec fn is_drawn_from(entry: Entry, all_seen: [Sighting]) -> Bool {
+  (every mistake in entry.copies {
+    any seen in all_seen { seen.mistake == mistake and lists(entry, seen) }
+  })
+    and every person in entry.carriers {
+      any seen in all_seen { seen.person == person and lists(entry, seen) }
+    }
 }
 
 // Each pair of a model and a learner that the mistake passed between.
