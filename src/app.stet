@@ -2,7 +2,7 @@
 import ./group { Person, Teacher }
 import ./lawn { Facing }
 import ./ledger { Entry }
-import ./park { Morning, Park }
+import ./park { Morning, Park, is_latest, knows_the_same }
 import ./playback { Playback, Speed }
 import ./routine
 
@@ -24,6 +24,23 @@ pub type App {
   pub speed: Speed = :normal,
   pub shows_help: Bool = false,
 }
+  // The morning that's played or traced is the one that the group really last practiced.
+  claim if @last_morning is some(morning) { is_latest(@park, morning) }
+  claim if @mode is :watching(playback) { @last_morning == playback.morning }
+
+  // The viewer moves only the experienced members, and only between mornings.
+  claim every method {
+    every learner in 3..group.size {
+      @park.formation.spots[learner] == (old @park).formation.spots[learner]
+    }
+  }
+
+  claim every method {
+    old @mode is :arranging or @park.formation == old @park.formation
+  }
+
+  // Skipping, replaying or anything else that the viewer does teaches nobody anything.
+  claim every method except [begin_morning] { knows_the_same(old @park, @park) }
 
 pub fn App.new(seed: Int) -> App { App { seed, park: Park(seed) } }
 
@@ -42,8 +59,12 @@ pub fn App.turn_preview(edit self) { @preview = @preview.right() }
 
 // The whole morning is worked out at once, so skipping it or replaying it changes nothing.
 pub fn App.begin_morning(edit self) {
-  @last_morning = @park.practice()
-  @replay()
+  claim @park.mornings_done == old @park.mornings_done + 1
+  claim @mode is :watching(playback) and playback.count == 0 and playback.tick == 0
+
+  morning = @park.practice()
+  @last_morning = morning
+  @mode = :watching(Playback(morning))
 }
 
 pub fn App.replay(edit self) {

@@ -51,6 +51,8 @@ spec fn is_mind_of(person: Int, mind: Mind) -> Bool {
   every count in 0..routine.length { (mind.knowledge[count] is :by_heart) == (person < 3) }
 }
 
+pub spec fn is_latest(park: Park, morning: Morning) -> Bool { park.past.last() == morning }
+
 spec fn has_no_mistakes(mind: Mind) -> Bool {
   every known in mind.knowledge {
     if known is :remembered(kept) { kept.version is :right }
