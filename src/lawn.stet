@@ -61,6 +61,16 @@ pub fn is_in_front(eye: Spot, facing: Facing, target: Spot) -> Bool {
 
   claim if eye.next(facing) == some(target) { result }
 
+  spec eastward = target.x - eye.x
+  spec southward = target.y - eye.y
+  claim result
+    == (target != eye and match facing {
+      :north => eastward.abs() <= -2 * southward
+      :east => southward.abs() <= 2 * eastward
+      :south => eastward.abs() <= 2 * southward
+      :west => southward.abs() <= -2 * eastward
+    })
+
   dx = target.x - eye.x
   dy = target.y - eye.y
   ahead = dx * facing.dx + dy * facing.dy

@@ -32,7 +32,15 @@ test "someone can be seen diagonally, between two neighbors" {
   expect can_see(Spot { x: 0, y: 0 }, :east, Spot { x: 1, y: 1 }, crowd)
 }
 
-test "being in the way agrees with a ruler" (eye: Spot, target: Spot, body: Spot) {
+test "being in the way agrees with a ruler, wherever the three stand" {
+  for eye in all_spots() {
+    for target in all_spots() {
+      for body in all_spots() { check_with_ruler(eye, target, body) }
+    }
+  }
+}
+
+fn check_with_ruler(eye: Spot, target: Spot, body: Spot) {
   if eye == target { return }
   angle = F64(target.y - eye.y).atan2(F64(target.x - eye.x))
   (dx, dy) = (F64(body.x - eye.x), F64(body.y - eye.y))
