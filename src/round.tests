@@ -29,6 +29,12 @@ test "a move passes down a line, later and later" {
     == ["copies 2 at 5", "heart at 0", "copies 1 at 2", "copies 0 at 8"]
 }
 
+test "a near model is noticed before a distant one who starts at the same moment" {
+  sure = recalls(:right, 8)
+  expect outcome([at(4, 4), at(1, 0, sure), at(5, 3, sure)])[0] == "copies 2 at 3"
+  expect outcome([at(4, 4), at(1, 0, sure)])[0] == "copies 1 at 11"
+}
+
 test "a teacher behind or beside is no help" {
   expect outcome([at(4, 2), at(4, 3, :by_heart), at(5, 2, :by_heart)])[0] == "waits"
 }

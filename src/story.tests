@@ -27,6 +27,19 @@ test "the group's story is told as it happens" {
     == ["Leading: Otto (2)", "Waiting: Noor", "Mistake: Drift Right, from Otto on morning 3"]
 }
 
+test "nobody is counted as following, or as mistaken, before they start" {
+  expect of_group(muddle(), :step(:left), 13) == ["Nobody has a follower.", "Waiting: Noor"]
+  expect of_group(muddle(), :step(:left), 16)[0] == "Nobody has a follower."
+  expect of_group(muddle(), :step(:left), 17)[0] == "Leading: Otto (1)"
+}
+
+test "two people who slip separately are both named" {
+  hazy: Knowledge = :remembered(Memory { version: :right, strength: 1 })
+  beside = Performer { ..in_line(0, hazy, 0), spot: Spot { x: 5, y: 0 } }
+  expect of_group(Round([in_line(0, hazy, 0), beside], 2), :step(:left), 30)[1]
+    == "Mistake: Drift Right, from Mei on morning 2, Noor on morning 2"
+}
+
 test "one person's story traces their mistake" {
   expect of_person(muddle(), :step(:left), 4)
     == ["Bo copies Ada.", "Mistake: Drift Right, first made by Otto on morning 3 → Ada → Bo"]

@@ -39,3 +39,32 @@ test "on the screen, each mistake's maker is picked out, and its path is drawn" 
 
   expect mistakes.any(entry => entry.carriers[0] != entry.origin.person and entry.hops().size > 1)
 }
+
+test "a trace tells the mistake's longest history, and replays the move that it's in" {
+  var viewer = Viewer(each(1..=3), (200, 24))
+  _ = viewer.press(" \r".repeat(4))
+  for at, entry in viewer.app.mistakes() {
+    text = viewer.press("m" + right.repeat(at))
+    longest = entry.copies.map(mistake => mistake.copiers.size).max()
+    expect entry.copies.any(mistake => {
+      mistake.copiers.size == longest and text.contains("First made by {story.trail(mistake)}")
+    })
+
+    names = entry.carriers.map(person => group.name(person)).join(", ")
+    expect text.contains("Made or remembered now by {names}")
+    expect viewer.press("r").contains("Move {entry.count + 1} of 13")
+    _ = viewer.press("\r")
+  }
+}
+
+test "those who have a mistake are shown making it" {
+  var app = App(1)
+  for _ in 0..4 { app.begin_morning() }
+  for entry in app.mistakes() {
+    facing = routine.facing_before(app.park.routine, entry.count)
+    for figure in family_tree(app, entry).figures.filter(figure => figure.is_mistaken) {
+      wrong_move = app.park.routine[entry.count].mistaken()
+      expect figure == figures.making(Figure { ..figure, facing }, wrong_move, :holding)
+    }
+  }
+}

@@ -59,3 +59,41 @@ test "on the screen, just the spots that someone can see are lit" {
 
   expect hidden > 0
 }
+
+test "each move's page says who is copying whom, and who first made their mistake" {
+  var viewer = Viewer(each(1, 2))
+  count = each(4, 7, 10)
+  _ = viewer.press(" \r  " + right.repeat(count))
+  round = copy (viewer.app.last_morning else panic("a morning has begun"))[count]
+  for person, action in round.actions {
+    text = viewer.press(down)
+    expect text.contains("{group.name(person)} waits") == (action is none)
+    done = action else continue
+    if done.cue.source is :model(model) {
+      is_misread = done.version is :wrong(_) and round.actions[model]?.version == :right
+      verb = if is_misread { "follows" } else { "copies" }
+      expect text.contains("{group.name(person)} {verb} {group.name(model)}")
+    }
+
+    expect text.contains("first made by") == (done.version is :wrong(_))
+    if done.version is :wrong(mistake) {
+      expect text.contains("first made by {group.name(mistake.origin.person)} on morning ")
+    }
+  }
+}
+
+test "the story, the sight lines and the chart keep time with the figures" {
+  var app = App(1)
+  app.begin_morning()
+  while app.mode is :watching(playback) {
+    (page, round) = (describe(app, playback), playback.round())
+    move = app.park.routine[playback.count]
+    expect page.story == story.of_group(round, move, playback.tick)
+    expect page.scene.threads == figures.sight_lines(round, playback.tick, move is :turn(_))
+    for person, performer in round.people {
+      expect page.chart.knowledge[person][playback.count] == performer.knowledge
+    }
+
+    app.advance()
+  }
+}
