@@ -1,3 +1,5 @@
+import ./memory { Link, Memory, Mistake, Version }
+
 fn picture(chart: Chart) -> Text {
   var frame = Frame.new((width, 17))
   chart.draw(edit frame)
@@ -22,4 +24,12 @@ test "the chart doesn't give away the rest of the morning" {
     expect row[..2] == Chart(park).knowledge[person][..2]
       and row[2..] == before.knowledge[person][2..]
   }
+}
+
+test "a mistake is marked however sure it is, and stands out once it's a habit" {
+  slip: Version = :wrong(Mistake { origin: Link { person: 3, morning: 1 } })
+  strength = each(1..=10)
+  (glyph, style) = cell(:remembered(Memory { version: slip, strength }))
+  expect glyph == "!" and style.color == palette.mistake and style.reverse == (strength >= 8)
+  expect (cell(:remembered(Memory { version: :right, strength })).0 == "▇") == (strength >= 8)
 }

@@ -1,7 +1,8 @@
 import ./lawn { Spot }
+import ./memory { Memory }
 import ./park { Park }
 import ./playback { Playback }
-import ./round { Performer }
+import ./round { Knowledge, Performer }
 import ./routine { Pose }
 
 fn facing_east() -> Figure {
@@ -94,4 +95,19 @@ test "a sight line grows from the model to the learner, and fades after a turn" 
   expect sight_lines(pair, 9).map(line => line.fraction) == [1.0]
   expect sight_lines(pair, 4, is_turn: true)[0].color != palette.faded
   expect sight_lines(pair, 5, is_turn: true)[0].color == palette.faded
+}
+
+test "a sight line has the color of a mistake just when its model makes one" {
+  hazy: Knowledge = :remembered(Memory { version: :right, strength: 1 })
+  luck = each(0, 99)
+  pair = Round(
+    [
+      Performer { spot: Spot { x: 4, y: 0 }, facing: :north, knowledge: hazy, luck },
+      Performer { spot: Spot { x: 4, y: 1 }, facing: :north, knowledge: :nothing },
+    ],
+    1,
+  )
+
+  expect sight_lines(pair, 20)[0].color
+    == if luck == 0 { palette.mistake } else { palette.Hesitation.unsure.color }
 }

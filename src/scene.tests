@@ -36,3 +36,15 @@ test "a thread is drawn only as far as it has got" {
   scene = Scene { figures: [], threads: [Thread { from, to, color: palette.ink, fraction }] }
   expect picture(scene, 58, 17)[2].count("⠈") == if fraction < 1.0 { 13 } else { 24 }
 }
+
+test "a figure is painted in its own color, wherever a step has taken it" {
+  color = palette.Hesitation.unsure.color
+  figure = Figure { person: 3, spot: Spot { x: 4, y: 2 }, facing: :east, color }
+  shift = each((0, 0), (2, 0), (0, -1))
+  var frame = Frame.new((60, 17))
+  Scene { figures: [Figure { ..figure, shift }] }.draw(edit frame)
+
+  row = 7 + shift.1
+  expect frame.text().lines()[row].char_list().find('►') == 30 + shift.0
+  expect frame.runs()[row].any(run => run.text.contains("►") and run.style.color == color)
+}

@@ -23,6 +23,12 @@ test "a small terminal is told what's needed" {
   expect viewer.press("").contains("needs 49 columns and 19 rows")
 }
 
+test "the chart is shown from 69 columns" {
+  columns = each(68, 69)
+  var viewer = Viewer(size: (columns, 24))
+  expect viewer.press("").contains("What they remember") == (columns == 69)
+}
+
 test "a morning plays to its end, and then the teachers can be moved again" {
   var viewer = Viewer()
   expect viewer.press(" ").contains("Move 1 of 13")
