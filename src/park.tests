@@ -100,6 +100,15 @@ test "each round starts from where people stand, how they last turned and what t
   }
 }
 
+test "four learners start with no memories, and the rest with hazy ones" {
+  park = Park(each(1..=5))
+  for person in 3..15 {
+    known = park.minds[person].knowledge
+    expect known.all(knowledge => knowledge is :nothing) == (person >= 11)
+    expect not known.any(knowledge => knowledge is :remembered(kept) and kept.is_sure())
+  }
+}
+
 test "when a turn puts the learners in front, they lead or they wait" {
   var park = Park(each(1..=5))
   morning = park.practice()

@@ -92,6 +92,12 @@ test "a distant teacher can be misread, but a close one can't" {
   expect outcome([at(4, 0, :by_heart), Performer { ..at(4, 2), luck: 0 }])[1] == "copies 0 at 2"
 }
 
+test "a more distant model is more often misread" {
+  expect outcome([at(4, 0, :by_heart), Performer { ..at(4, 3), luck: 5 }])[1] == "copies 0 at 3"
+  expect outcome([at(4, 0, :by_heart), Performer { ..at(4, 4), luck: 5 }])[1]
+    == "copies 0 at 4, wrong from 1"
+}
+
 test "a wrong habit gives way only to a close teacher in view" {
   stubborn = at(4, 3, recalls(old_mistake, 10))
   expect outcome([stubborn, at(4, 0, :by_heart)])[0] == "habit at 0, wrong from 9"
