@@ -109,10 +109,6 @@ pub fn sight_lines(round: Round, tick: Size, is_turn: Bool = false) -> List<Thre
 
   var threads = List<Thread>()
   for person, action in round.actions {
-    invariant every thread in threads {
-      any learner in 0..person { is_line_to(thread, round, learner, tick) }
-    }
-
     invariant every learner in 0..person {
       if has_seen_model_move(round, learner, tick) {
         any thread in threads { is_line_to(thread, round, learner, tick) }

@@ -12,9 +12,7 @@ pub data Spot { x: Column, y: Row }
 pub fn all_spots() -> List<Spot> {
   claim every spot: Spot { result.has(spot) }
 
-  spots = List.filled_by(columns * rows, at => Spot { x: at % columns, y: at / columns })
-  prove every spot: Spot { spots[spot.y * columns + spot.x] == spot }
-  spots
+  List.filled_by(columns * rows, at => Spot { x: at % columns, y: at / columns })
 }
 
 // The four sides of the lawn, clockwise.

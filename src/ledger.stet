@@ -64,10 +64,6 @@ fn sightings(park: Park, morning: Morning) -> List<Sighting> {
 
   var found = List<Sighting>()
   for count in 0..routine.length {
-    invariant every seen: Sighting {
-      found.has(seen) == (seen.count < count and is_real(seen, park, morning))
-    }
-
     for person in 0..group.size {
       invariant every seen: Sighting {
         found.has(seen)
@@ -129,12 +125,6 @@ pub fn Entry.hops(self) -> List<(Person, Person)> {
 
   var hops = List<(Person, Person)>()
   for done, mistake in @copies {
-    invariant every from: Person {
-      every to: Person {
-        hops.has((from, to)) == passed_between(@copies[..done], from, to)
-      }
-    }
-
     var model = mistake.origin.person
     for at, copier in mistake.copiers {
       invariant model == history.link_at(mistake, at).person

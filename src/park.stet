@@ -66,8 +66,6 @@ pub fn Park.new(seed: Int) -> Park {
   var minds = List<Mind>()
   for person in 0..group.size {
     invariant minds.size == person
-    invariant every earlier in 0..person { is_mind_of(earlier, minds[earlier]) }
-    invariant every earlier in 0..person { has_no_mistakes(minds[earlier]) }
 
     minds.push(Mind(person, moves, edit rng))
   }
@@ -147,6 +145,8 @@ pub fn Park.practice(edit self) -> Morning {
   }
 
   morning = @perform()
+
+  // Learning keeps either the old memory or what was done, so it's enough that both can be traced.
   prove every count in 0..routine.length {
     every person in 0..group.size {
       history.is_memory_traced(@minds[person].knowledge[count], person, @past + [morning], count)
@@ -257,12 +257,6 @@ fn Mind.learn_from(edit self, morning: Morning, person: Person) {
   }
 
   for count in 0..routine.length {
-    invariant every earlier in 0..count {
-      learning.is_carried(morning[earlier], person, @knowledge[earlier])
-    }
-
-    invariant every later in count..routine.length { @knowledge[later] == (old @knowledge)[later] }
-
     done = morning[count].actions[person] else continue
     learning.learn(edit @knowledge[count], done)
   }

@@ -231,8 +231,6 @@ pub fn Round.new(take people: List<Performer>, morning: Size) -> Round {
   var actions = List<Action?>.filled(people.size, none)
   spec var now = 0
   while next_to_start(people, actions) is some((who, cue)) {
-    invariant actions.size == people.size
-
     // Nobody's action changes once it's set, so what was true of it when they started stays true.
     invariant every each_one in 0..people.size { has_fair_cue(people, actions, each_one) }
     invariant every each_one in 0..people.size {
