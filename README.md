@@ -24,19 +24,31 @@ A head points the way that its owner faces, and the teachers wear white. Colors 
 To start, watch one morning, and see what happens when the group turns its back on the pond. Then send a teacher to the gate.
 
 ## What's proved
-In every move, given where people stand, how they face and what they remember:
-- A learner copies only someone who is in front of them, with nobody in the way. That's never someone behind them or beside them, or behind a person who stands squarely between. The exact width of the view and of a body is only tested.
-- A learner starts later than the person they copy.
+In every move:
+- A learner copies only someone who is in front of them, with nobody in the way, and starts later than that person. The view takes in two paces to each side for each pace ahead, and someone who stands squarely between always blocks it.
 - Someone waits exactly when they have no memory of the move and can see nobody do it.
-- A new mistake names its maker and the morning. A copied or remembered one keeps that origin, and each copy adds the copier to its history.
-- Anyone who knows the move by heart does it right, on the count.
+- A learner who isn't sure follows whoever they notice first. A hazy memory is used only late, and only if nobody in view has moved by then.
+- A sure learner starts on the count and does as they remember, unless they're wrong and have a close teacher in view. No other learner starts on the count.
+- The three teachers do it right, on the count. Anyone with a close teacher in view does it right too.
 
-Also:
-- Practice leaves a learner remembering either what they just did or what they remembered before.
-- By the rule for memory, nine copies in a row of one version make anyone sure of it.
-- No two people have the same spot. Moving a teacher moves nobody else, and does nothing during a morning.
+Over any number of mornings:
+- Each move starts from where people stand, the way that the last move left them facing, and what they had learned by the end of the morning before.
+- A learner remembers only what they came with or have done. Going by memory counts half as much as copying, and waiting teaches nothing. Four copies in a row, all right or all wrong, make a beginner sure, and nine make any learner sure of the way that they copied.
+- Every mistake that's made or remembered names someone who really slipped on that morning, and then each person who really copied it from the one before, down to whoever has it now.
+- No two people have the same spot. The viewer moves only the teachers, and only between mornings. Nothing but beginning a morning changes what anyone knows.
+
+On the page that's handed over to be painted:
+- During a morning, a figure stays as it was until its owner starts. If a learner is moving, their model was already moving a tick earlier. Only someone who waits is marked as waiting, and only someone who is wrong as mistaken.
+- Each sight line joins a learner to their model. The spots that are lit are exactly those that the chosen person could see as the move began.
+- The list of mistakes has every one that was made on the last morning or is remembered, under its own origin, and no other.
+- A trace picks out whoever first made the mistake, and marks those who have it. It has a line wherever the mistake passed between two people on its way to them, and nowhere else.
 
 ## What's only tested
-- Carrying facings and memories from one move and one morning to the next. Over 40 mornings, each mistake's history is compared with what really happened.
+- Painting a page, and choosing which to show. Tests read the cells of an 80 by 24 screen, to see who moves on each tick of a morning, which spots are lit, and whom a trace picks out and joins.
+- The words, the colors, the chart, which pose or step a figure makes, the preview between mornings, and the keys.
+- How far off the line of sight a body still blocks it. That's compared with a ruler for every three spots on the lawn.
+- How distance slows a learner down, and how likely a slip is.
+- Inventing the routine, where the learners stand, and what they remember at first, apart from its having no mistakes.
 - That a group left alone learns some mistakes, and that a patient viewer can teach it the whole routine, in 20 parks.
-- Inventing the routine, the list of mistakes, the keys and all of the drawing.
+
+The proofs are about calls that return. Indexes and arithmetic that the compiler couldn't prove safe are checked as the program runs.
