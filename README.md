@@ -27,7 +27,7 @@ To start, watch one morning, and see what happens when the group turns its back 
 In every move:
 - A learner copies only someone who is in front of them, with nobody in the way, and starts later than that person. The view takes in two paces to each side for each pace ahead, and someone who stands squarely between always blocks it.
 - Someone waits exactly when they have no memory of the move and can see nobody do it.
-- A learner who isn't sure follows whoever they notice first. A hazy memory is used only late, and only if nobody in view has moved by then.
+- A learner who isn't sure follows whoever they notice first, of those who start before they would have guessed. A hazy memory is used only late, and only if nobody in view has moved by then.
 - A sure learner starts on the count and does as they remember, unless they're wrong and have a close teacher in view. No other learner starts on the count.
 - The three teachers do it right, on the count. Anyone with a close teacher in view does it right too.
 
@@ -44,7 +44,7 @@ On the page that's handed over to be painted:
 - A trace picks out whoever first made the mistake, and marks those who have it. It has a line wherever the mistake passed between two people on its way to them, and nowhere else.
 
 ## What's only tested
-- Painting a page, and choosing which to show. Tests read the cells of an 80 by 24 screen, to see who moves on each tick of a morning, which spots are lit, and whom a trace picks out and joins.
+- Painting a page, and choosing which page or which mistake to show. Tests read the cells of an 80 by 24 screen, to see who moves on each tick of a morning, which spots are lit, and whom a trace picks out and joins.
 - The words, the colors, the chart, which pose or step a figure makes, the preview between mornings, and the keys.
 - How far off the line of sight a body still blocks it. That's compared with a ruler for every three spots on the lawn.
 - How distance slows a learner down, and how likely a slip is.
