@@ -97,3 +97,10 @@ test "the story, the sight lines and the chart keep time with the figures" {
     app.advance()
   }
 }
+
+test "a teacher isn't hidden by a learner who steps the wrong way" {
+  // Otto and Hana are neighbors in park 4, and they step toward each other in its fourth move.
+  var viewer = Viewer(4, (80, each(23, 24)))
+  text = viewer.press("  " + right.repeat(3))
+  expect text.contains("<O>") and text.contains("<H>")
+}
