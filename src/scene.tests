@@ -1,3 +1,8 @@
+import random
+import ./figures
+import ./playback { Phase }
+import ./routine { Move }
+
 fn picture(scene: Scene, columns: Int, rows: Int) -> List<Text> {
   var frame = Frame.new((columns, rows))
   scene.draw(edit frame)
@@ -47,4 +52,88 @@ test "a figure is painted in its own color, wherever a step has taken it" {
   row = 7 + shift.1
   expect frame.text().lines()[row].char_list().find('►') == 30 + shift.0
   expect frame.runs()[row].any(run => run.text.contains("►") and run.style.color == color)
+}
+
+type Columns = Int where min_columns <= it <= 80
+type Rows = Int where min_rows <= it <= 24
+
+// The whole group, packed into a block of five by three. Each faces any way, and is either waiting
+// or in some phase of the move, done right or wrong.
+fn muddle(move: Move, seed: Int) -> Scene {
+  var rng = random.new(seed)
+  corner = Spot { x: rng.below(5), y: rng.below(3) }
+  var places = List.filled_by(group.size, at => Spot { x: corner.x + at % 5, y: corner.y + at / 5 })
+  rng.shuffle(edit places)
+  Scene {
+    figures: List.filled_by(group.size, person => {
+      facing = Facing.all[rng.below(4)]
+      upright = Figure { person, spot: places[person], facing, color: palette.ink }
+      if rng.chance(0.2) { return Figure { ..upright, is_waiting: true } }
+
+      is_mistaken = rng.chance(0.3)
+      phase: Phase = if rng.chance(0.8) { :holding } else { :easing_in }
+      made = if is_mistaken { move.mistaken() } else { move }
+      figures.making(Figure { ..upright, is_mistaken }, made, phase)
+    }),
+    selected: rng.below(group.size),
+  }
+}
+
+fn glyphs(scene: Scene, columns: Int, rows: Int) -> List<List<Char>> {
+  picture(scene, columns, rows).map(line => line.pad_end(columns).char_list())
+}
+
+// The column and row of someone's initial.
+fn find_chest(cells: [List<Char>], person: Person) -> (Int, Int)? {
+  for row, line in cells {
+    if line.find(group.name(person).char_list()[0]) is some(column) { return (column, row) }
+  }
+
+  none
+}
+
+test "whatever a crowd does, everyone is seen whole, with their own marks, along their own step" (
+  step: routine.Step,
+  other_move: Move,
+  seed: Int,
+  columns: Columns,
+  rows: Rows,
+) {
+  set_time_limit(120s)
+  for move in [Move.step(step), other_move] {
+    scene = muddle(move, seed)
+    (cells, layout) = (glyphs(scene, columns, rows), Layout(Frame.new((columns, rows))))
+    for figure in scene.figures {
+      (column, row) = find_chest(cells, figure.person) else panic("{figure.person} is hidden")
+      (home, shift) = (layout.center(figure.spot), figure.shift)
+      expect min(shift.0, 0) <= column - home.0 <= max(shift.0, 0)
+      expect min(shift.1, 0) <= row - home.1 <= max(shift.1, 0)
+
+      top = cells[row - 1]
+      expect "{top[column]}" == arrow(figure.facing)
+      expect (top[column + 2] == '!') == figure.is_mistaken
+      expect (top[column + 2] == '?') == figure.is_waiting
+      expect (top[column - 2] == '»') == (scene.selected == figure.person)
+      for down, line in figure.posture[..layout.figure_height()] {
+        for across, limb in line.char_list() {
+          if limb is not ' ' | 'o' | '#' {
+            expect cells[row - 1 + down][column - 2 + across] == limb
+          }
+        }
+      }
+    }
+  }
+}
+
+test "a line of people who step the same way all go the whole way" {
+  (step, facing) = (each(routine.Step.all), each(Facing.all))
+  crowd = full_corner().figures.map(figure => {
+    figures.making(Figure { ..figure, facing }, :step(step), :holding)
+  })
+
+  cells = glyphs(Scene { figures: crowd }, min_columns, min_rows)
+  layout = Layout(Frame.new((min_columns, min_rows)))
+  for figure in crowd {
+    expect find_chest(cells, figure.person) == layout.chest(figure)
+  }
 }
