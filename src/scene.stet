@@ -93,8 +93,33 @@ pub fn Scene.draw(self, edit frame: Frame) {
   }
 
   @draw_landmarks(edit frame, layout)
-  @draw_threads(edit frame, layout)
-  for figure in @figures { @draw_figure(edit frame, layout, figure) }
+  spaced = @with_room_for_all(layout)
+  spaced.draw_threads(edit frame, layout)
+  for stroke in spaced.figures.flat_map(figure => @strokes(layout, figure)) {
+    @paint(edit frame, layout, stroke.cell.0, stroke.cell.1, stroke.glyph, stroke.style)
+  }
+}
+
+// There are few cells between spots, so a step is drawn shorter if it would run into someone.
+// Figures that stay on their spots never overlap.
+fn Scene.with_room_for_all(take self, layout: Layout) -> Scene {
+  while @figures.find_where(figure => @runs_into_someone(layout, figure)) is some(at) {
+    (across, down) = @figures[at].shift
+    @figures[at].shift = (across - across.sign(), down - down.sign())
+  }
+
+  self
+}
+
+fn Scene.runs_into_someone(self, layout: Layout, figure: Figure) -> Bool {
+  own = @strokes(layout, figure).map(stroke => stroke.cell)
+  @figures.any(other => {
+    figure.steps_toward(other.spot) and @strokes(layout, other).any(stroke => own.has(stroke.cell))
+  })
+}
+
+fn Figure.steps_toward(self, spot: Spot) -> Bool {
+  @shift.0 * (spot.x - @spot.x) + @shift.1 * (spot.y - @spot.y) > 0
 }
 
 // Writes on the ground, without changing its color.
@@ -202,7 +227,10 @@ pub table arrow(facing: Facing) -> Str {
   :west  => "◄"
 }
 
-fn Scene.draw_figure(self, edit frame: Frame, layout: Layout, figure: Figure) {
+// One character of a figure, or of the marks beside its head.
+data Stroke { cell: (Int, Int), glyph: Text, style: Style }
+
+fn Scene.strokes(self, layout: Layout, figure: Figure) -> List<Stroke> {
   (column, row) = layout.chest(figure)
   limbs = Style { color: figure.color, bold: true }
 
@@ -214,6 +242,7 @@ fn Scene.draw_figure(self, edit frame: Frame, layout: Layout, figure: Figure) {
     limbs
   }
 
+  var strokes = List<Stroke>()
   for down, line in figure.posture[..layout.figure_height()] {
     for across, char in line.char_list() {
       (glyph, style) = match char {
@@ -223,16 +252,27 @@ fn Scene.draw_figure(self, edit frame: Frame, layout: Layout, figure: Figure) {
         else => ("{char}", limbs)
       }
 
-      @paint(edit frame, layout, column - 2 + across, row - 1 + down, glyph, style)
+      strokes.push(Stroke { cell: (column - 2 + across, row - 1 + down), glyph, style })
     }
   }
 
-  if figure.is_waiting { @paint(edit frame, layout, column + 2, row - 1, "?", limbs) }
+  left = (column - 2, row - 1)
+  right = (column + 2, row - 1)
+  if figure.is_waiting {
+    strokes.push(Stroke { cell: right, glyph: "?", style: limbs })
+  }
+
   if figure.is_mistaken {
-    @paint(edit frame, layout, column + 2, row - 1, "!", Style { ..limbs, color: palette.mistake })
+    strokes.push(Stroke {
+      cell: right,
+      glyph: "!",
+      style: Style { ..limbs, color: palette.mistake },
+    })
   }
 
   if @selected == figure.person {
-    @paint(edit frame, layout, column - 2, row - 1, "»", Style { color: palette.teacher })
+    strokes.push(Stroke { cell: left, glyph: "»", style: Style { color: palette.teacher } })
   }
+
+  strokes
 }
