@@ -68,3 +68,11 @@ test "those who have a mistake are shown making it" {
     }
   }
 }
+
+test "a hop to the person just behind is drawn, even with no row between them" {
+  var viewer = Viewer(3, (80, 23))
+  expect viewer.press(" \r".repeat(4) + "m").contains("Esi on morning 1 → Lena")
+
+  // Their chests are in column 30, on rows 10 and 12.
+  expect viewer.look().dots().any(((column, row)) => 28 <= column <= 32 and 10 <= row <= 12)
+}
