@@ -137,3 +137,33 @@ test "a line of people who step the same way all go the whole way" {
     expect find_chest(cells, figure.person) == layout.chest(figure)
   }
 }
+
+test "a line between any two people can be seen, near its course and on nobody" (
+  move: Move,
+  seed: Int,
+  from: Person,
+  columns: Columns,
+  rows: Rows,
+) {
+  set_time_limit(120s)
+  crowd = muddle(move, seed)
+  (bare, layout) = (glyphs(crowd, columns, rows), Layout(Frame.new((columns, rows))))
+  for to, other in crowd.figures {
+    if to == from { continue }
+
+    thread = Thread { from: crowd.figures[from].spot, to: other.spot, color: palette.ink }
+    (start, end) = (layout.center(thread.from), layout.center(thread.to))
+    var dots = 0
+    for row, line in glyphs(Scene { ..crowd, threads: [thread] }, columns, rows) {
+      for column, glyph in line {
+        if glyph is not '⠁'..='⣿' { continue }
+        dots += 1
+        expect bare[row][column] is ' ' | ','
+        expect min(start.0, end.0) - 2 <= column <= max(start.0, end.0) + 2
+        expect min(start.1, end.1) - 1 <= row <= max(start.1, end.1) + 1
+      }
+    }
+
+    expect dots > 0
+  }
+}
