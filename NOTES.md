@@ -17,6 +17,7 @@
 ## Other rules that a user would notice
 - The routine has 13 moves and goes once around, by quarter turns. A step goes out and comes back, so it doesn't change who sees whom.
 - Nobody is painted over anyone else. A step that would run into someone is drawn shorter, or on the spot.
+- Where two people have no room between them for a dotted line, a dot or two beside them stands for it.
 - Each move has one wrong version: the opposite step, a similar pose, or facing the opposite way.
 - A body is in the way if it's less than half a pace from the line of sight. Sight is judged as a move begins.
 - The whole group finishes one move before the next begins.

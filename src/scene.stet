@@ -71,9 +71,9 @@ fn Layout.figure_height(self) -> Size {
   if @spot_height >= 4 { 3 } else { 2 }
 }
 
-fn Layout.covers(self, figure: Figure, column: Int, row: Int) -> Bool {
-  (chest_column, chest_row) = @chest(figure)
-  (column - chest_column).abs() <= 1 and 0 <= row - chest_row + 1 < @figure_height()
+fn Layout.covers(self, figure: Figure, cell: (Int, Int)) -> Bool {
+  (column, row) = @chest(figure)
+  (cell.0 - column).abs() <= 1 and 0 <= cell.1 - row + 1 < @figure_height()
 }
 
 fn Layout.spot_at(self, column: Int, row: Int) -> Spot? {
@@ -94,8 +94,9 @@ pub fn Scene.draw(self, edit frame: Frame) {
 
   @draw_landmarks(edit frame, layout)
   spaced = @with_room_for_all(layout)
-  spaced.draw_threads(edit frame, layout)
-  for stroke in spaced.figures.flat_map(figure => @strokes(layout, figure)) {
+  strokes = spaced.figures.flat_map(figure => @strokes(layout, figure))
+  spaced.draw_threads(edit frame, layout, Set.of(strokes.map(stroke => stroke.cell)))
+  for stroke in strokes {
     @paint(edit frame, layout, stroke.cell.0, stroke.cell.1, stroke.glyph, stroke.style)
   }
 }
@@ -199,25 +200,61 @@ fn Scene.draw_landmarks(self, edit frame: Frame, layout: Layout) {
 // A braille character has two columns of four dots, with a bit for each.
 const braille_bits: [[u32; 4]; 2] = [[1, 2, 4, 64], [8, 16, 32, 128]]
 
-fn Scene.draw_threads(self, edit frame: Frame, layout: Layout) {
-  var dots = Map<(Int, Int), u32>()
-  for thread in @threads {
-    (from, to) = (layout.center(thread.from), layout.center(thread.to))
-    (width, height) = (2 * (to.0 - from.0), 4 * (to.1 - from.1))
-    length = max(width.abs(), height.abs())
-    for along in 0..length by 2 {
-      if F64(along) > thread.fraction * F64(length) { break }
-      x = 2 * from.0 + 1 + width * along / length
-      y = 4 * from.1 + height * along / length
-      (column, row) = (x.floor_div(2), y.floor_div(4))
-      if @figures.any(figure => layout.covers(figure, column, row)) { continue }
+// One dot of a thread, which is `fraction` of the way along it.
+data Dot { cell: (Int, Int), bit: u32, fraction: F64 }
 
-      edit bits = dots.get_or_insert((column, row), 0)
-      bits |= braille_bits[x.floor_mod(2)][y.floor_mod(4)]
+// `taken` has the cells that the figures are painted on.
+fn Scene.draw_threads(self, edit frame: Frame, layout: Layout, taken: Set<(Int, Int)>) {
+  var patterns = Map<(Int, Int), u32>()
+  for thread in @threads {
+    for dot in @visible_dots(layout, thread, taken) {
+      if dot.fraction > thread.fraction { break }
+
+      edit bits = patterns.get_or_insert(dot.cell, 0)
+      bits |= dot.bit
       glyph = Char.of(0x2800 + bits) else panic("every pattern of dots is a character")
-      @paint(edit frame, layout, column, row, "{glyph}", Style { color: thread.color })
+      @paint(edit frame, layout, dot.cell.0, dot.cell.1, "{glyph}", Style { color: thread.color })
     }
   }
+}
+
+fn Scene.visible_dots(self, layout: Layout, thread: Thread, taken: Set<(Int, Int)>) -> List<Dot> {
+  dots = layout.dots(thread)
+  clear = dots.filter(dot => {
+    not taken.has(dot.cell) and not @figures.any(figure => layout.covers(figure, dot.cell))
+  })
+
+  if not clear.is_empty() { return clear }
+
+  // These two have no room between them, so the middle of their line goes around.
+  middle = dots[dots.size / 2].cell
+  cell = layout.free_cell_near(middle, taken)
+  dots.filter(dot => dot.cell == middle).map(dot => Dot { ..dot, cell })
+}
+
+fn Layout.dots(self, thread: Thread) -> List<Dot> {
+  (from, to) = (@center(thread.from), @center(thread.to))
+  (width, height) = (2 * (to.0 - from.0), 4 * (to.1 - from.1))
+  length = max(width.abs(), height.abs())
+  var dots = List<Dot>()
+  for along in 0..length by 2 {
+    x = 2 * from.0 + 1 + width * along / length
+    y = 4 * from.1 + height * along / length
+    dots.push(Dot {
+      cell: (x.floor_div(2), y.floor_div(4)),
+      bit: braille_bits[x.floor_mod(2)][y.floor_mod(4)],
+      fraction: F64(along) / F64(length),
+    })
+  }
+
+  dots
+}
+
+fn Layout.free_cell_near(self, goal: (Int, Int), taken: Set<(Int, Int)>) -> (Int, Int) {
+  [0, -1, 1]
+      .flat_map(down => [0, -1, 1, -2, 2].map(across => (goal.0 + across, goal.1 + down)))
+      .first_where(cell => not taken.has(cell) and @spot_at(cell.0, cell.1) is not none)
+    else panic("every posture leaves a gap beside the head or the chest")
 }
 
 pub table arrow(facing: Facing) -> Str {
