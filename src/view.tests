@@ -29,6 +29,12 @@ test "the chart is shown from 69 columns" {
   expect viewer.press("").contains("What they remember") == (columns == 69)
 }
 
+test "a short screen doesn't show a chart without its last learner" {
+  var viewer = Viewer(size: (80, 20))
+  screen = viewer.press("")
+  expect screen.contains("Ada ") == screen.contains("Lena ")
+}
+
 test "a morning plays to its end, and then the teachers can be moved again" {
   var viewer = Viewer()
   expect viewer.press(" ").contains("Move 1 of 13")
