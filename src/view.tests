@@ -35,6 +35,23 @@ test "a short screen doesn't show a chart without its last learner" {
   expect screen.contains("Ada ") == screen.contains("Lena ")
 }
 
+test "on each screen and at each size, the chart has all of the learners or isn't there" {
+  var viewer = Viewer()
+  _ = viewer.press(each("", " ", " \r \rm"))
+  for columns in [49, 68, 69, 80, 120] {
+    for rows in 19..=25 {
+      viewer.session.resize((columns, rows))
+      screen = viewer.press("")
+      has_room = columns >= 69 and rows >= 21
+      expect screen.contains("What they remember") == has_room
+      for person in group.teacher_count..group.size {
+        label = group.name(person).pad_end(5)
+        expect "·▁▂▃▄▅▇!".char_list().any(mark => screen.contains("{label}{mark}")) == has_room
+      }
+    }
+  }
+}
+
 test "a morning plays to its end, and then the teachers can be moved again" {
   var viewer = Viewer()
   expect viewer.press(" ").contains("Move 1 of 13")
