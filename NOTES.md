@@ -31,4 +31,4 @@
 - Skipping, replaying or changing the speed never changes what's learned.
 - The preview between mornings shows a move that no learner remembers, whatever they really know.
 - "Learned" is the share of the learners' moves that they're sure of and have right.
-- The chart needs 69 columns. Below 49 columns or 19 rows, the program asks for more room.
+- The chart needs 69 columns and 21 rows, and its whole key needs 24 rows. Below 49 columns or 19 rows, the program asks for more room.

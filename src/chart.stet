@@ -9,7 +9,11 @@ import ./routine { Count, Move, Routine }
 import ./scene
 
 const grid_left = 6
+const grid_top = 2
 pub const width = grid_left + routine.length + 1
+
+// This is enough for every learner. The key goes below them, as far as there's room.
+pub const min_rows = grid_top + group.size - group.teacher_count
 
 pub data Chart {
   moves: Routine,
@@ -54,7 +58,7 @@ pub fn Chart.draw(self, edit frame: Frame) {
   }
 
   for person in group.teacher_count..group.size {
-    row = 2 + person - group.teacher_count
+    row = grid_top + person - group.teacher_count
     frame.put(1, row, group.name(person), Style {
       ..on_night(palette.ink),
       reverse: @person == person,
@@ -66,7 +70,7 @@ pub fn Chart.draw(self, edit frame: Frame) {
     }
   }
 
-  key_row = 3 + group.size - group.teacher_count
+  key_row = min_rows + 1
   frame.put(1, key_row, "▃ hazy", hazy)
   frame.put(10, key_row, "▇ sure", sure)
   frame.put(1, key_row + 1, "! wrong  ! habit", on_night(palette.mistake))

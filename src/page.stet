@@ -15,7 +15,10 @@ pub data Page {
 }
 
 const story_rows = 3
-const min_rows = scene.min_rows + story_rows + 4
+
+// The story, and a row each for the heading, the caption, the legend and the keys.
+const text_rows = story_rows + 4
+const min_rows = scene.min_rows + text_rows
 
 const plain = Style { color: palette.ink, background: palette.night }
 const faint = Style { ..plain, color: palette.faint }
@@ -39,7 +42,7 @@ pub fn Page.show(self, seed: Int) {
     ui.label(@caption)
     ui.row(height: :fill, () => {
       ui.canvas((edit frame) => @scene.draw(edit frame))
-      if columns >= scene.min_columns + chart.width {
+      if columns >= scene.min_columns + chart.width and rows >= chart.min_rows + text_rows {
         ui.canvas(width: :fixed(chart.width), (edit frame) => @chart.draw(edit frame))
       }
     })
