@@ -41,7 +41,18 @@ pub fn entries(park: Park, last_morning: Morning) -> List<Entry> {
     }
   }
 
+  // No entry is empty, and no mistake is split between two, each with only part of its spread.
+  claim are_distinct_mistakes(result)
+
   gather(sightings(park, last_morning)).sorted_by(entry => -entry.carriers.size)
+}
+
+spec fn are_distinct_mistakes(listed: [Entry]) -> Bool {
+  (every entry in listed { entry.copies.size > 0 }) and every a in 0..listed.size {
+    every b in 0..a {
+      listed[a].count != listed[b].count or listed[a].origin != listed[b].origin
+    }
+  }
 }
 
 // They made this mistake that morning, or remember it now.
@@ -90,11 +101,13 @@ fn gather(all_seen: [Sighting]) -> List<Entry> {
   }
 
   claim every entry in result { is_drawn_from(entry, all_seen) }
+  claim are_distinct_mistakes(result)
 
   var found = Map<(Count, Link), Entry>()
   for at, seen in all_seen {
     invariant every key, entry in found { key == (entry.count, entry.origin) }
     invariant every _, entry in found { is_drawn_from(entry, all_seen) }
+    invariant every _, entry in found { entry.copies.size > 0 }
     invariant every earlier in all_seen[..at] {
       found.get((earlier.count, earlier.mistake.origin)) is some(entry) and lists(entry, earlier)
     }
