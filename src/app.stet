@@ -28,6 +28,11 @@ pub type App {
   claim if @last_morning is some(morning) { is_latest(@park, morning) }
   claim if @mode is :watching(playback) { @last_morning == playback.morning }
 
+  // The mistakes that the viewer can go through are just those that are going around now.
+  claim if @mode is :tracing(trace) {
+    @last_morning is some(morning) and ledger.is_ledger(trace.entries, @park, morning)
+  }
+
   // The viewer moves only the experienced members, and only between mornings.
   claim every method {
     every learner in 3..group.size {
@@ -95,10 +100,20 @@ pub fn App.jump(edit self, moves: Int) {
 }
 
 pub fn App.mistakes(self) -> List<Entry> {
+  claim match @last_morning {
+    some(morning) => ledger.is_ledger(result, @park, morning)
+    none => result.is_empty()
+  }
+
   if @last_morning is some(morning) { ledger.entries(@park, morning) } else { [] }
 }
 
 pub fn App.trace_mistakes(edit self) {
+  // It's refused only when there's nothing to trace.
+  claim if @mode is not :tracing(_) and @last_morning is some(morning) {
+    ledger.is_ledger([], @park, morning)
+  }
+
   entries = @mistakes()
   if not entries.is_empty() { @mode = :tracing(Trace { entries, at: 0 }) }
 }

@@ -17,36 +17,48 @@ data Sighting { count: Count, person: Person, mistake: Mistake }
 
 // The most widespread come first.
 pub fn entries(park: Park, last_morning: Morning) -> List<Entry> {
-  // Every mistake is listed, under its own origin.
-  claim every seen: Sighting {
-    if is_real(seen, park, last_morning) {
-      any entry in result { lists(entry, seen) }
-    }
-  }
-
-  // No history is given, and nobody is named, without cause.
-  claim every entry in result {
-    every mistake in entry.copies {
-      mistake.origin == entry.origin and any person in entry.carriers {
-        is_real(Sighting { count: entry.count, person, mistake }, park, last_morning)
-      }
-    }
-  }
-
-  claim every entry in result {
-    every person in entry.carriers {
-      any mistake in entry.copies {
-        is_real(Sighting { count: entry.count, person, mistake }, park, last_morning)
-      }
-    }
-  }
-
-  // No entry is empty, and no mistake is split between two, each with only part of its spread.
+  claim lists_every_mistake(result, park, last_morning)
+  claim lists_nothing_else(result, park, last_morning)
   claim are_distinct_mistakes(result)
 
   gather(sightings(park, last_morning)).sorted_by(entry => -entry.carriers.size)
 }
 
+// The list has every mistake that was made that morning or is remembered, once, and no other.
+pub spec fn is_ledger(listed: [Entry], park: Park, morning: Morning) -> Bool {
+  lists_every_mistake(listed, park, morning)
+    and lists_nothing_else(listed, park, morning)
+    and are_distinct_mistakes(listed)
+}
+
+// Every mistake is listed, under its own origin.
+spec fn lists_every_mistake(listed: [Entry], park: Park, morning: Morning) -> Bool {
+  every seen: Sighting {
+    if is_real(seen, park, morning) {
+      any entry in listed { lists(entry, seen) }
+    }
+  }
+}
+
+// No history is given, and nobody is named, without cause.
+spec fn lists_nothing_else(listed: [Entry], park: Park, morning: Morning) -> Bool {
+  (every entry in listed {
+    every mistake in entry.copies {
+      mistake.origin == entry.origin and any person in entry.carriers {
+        is_real(Sighting { count: entry.count, person, mistake }, park, morning)
+      }
+    }
+  })
+    and every entry in listed {
+      every person in entry.carriers {
+        any mistake in entry.copies {
+          is_real(Sighting { count: entry.count, person, mistake }, park, morning)
+        }
+      }
+    }
+}
+
+// No entry is empty, and no mistake is split between two, each with only part of its spread.
 spec fn are_distinct_mistakes(listed: [Entry]) -> Bool {
   (every entry in listed { entry.copies.size > 0 }) and every a in 0..listed.size {
     every b in 0..a {

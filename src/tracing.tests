@@ -76,3 +76,17 @@ test "a hop to the person just behind is drawn, even with no row between them" {
   // Their chests are in column 30, on rows 10 and 12.
   expect viewer.look().dots().any(((column, row)) => 28 <= column <= 32 and 10 <= row <= 12)
 }
+
+test "the viewer can reach every mistake, however many are going around" {
+  var viewer = Viewer(10)
+  _ = viewer.press(" \r".repeat(4) + "m")
+  morning = copy (viewer.app.last_morning else panic("a morning has begun"))
+  mistakes = ledger.entries(viewer.app.park, morning)
+  for entry in mistakes {
+    :tracing(trace) = copy viewer.app.mode else panic("a mistake is being traced")
+    expect trace.entry() == entry
+    _ = viewer.press(right)
+  }
+
+  expect mistakes.size > 12
+}
