@@ -4,6 +4,9 @@
 - **How wide is "in front"?** Taken as a wedge: at most two paces to the side for each pace ahead. Distance never hides anyone.
 - **How long does someone wait?** For that one move. They try again at the next, and if it was a turn that they missed, they still face the old way.
 - **Who first made a mistake that two people made separately?** Both did. They count as two mistakes, and each copy leads back to the one it really came from.
+- **Must a mistake be copied to become a habit?** Taken as no: one wrong guess replaces a hazy memory, and going by that memory then makes it sure. So nearly half of all wrong habits belong to someone who never copied the mistake. The alternative is for a wrong guess only to wear the memory down, as a wrong copy does.
+- **Which way do people face in a trace?** As the routine says, since a trace spans many mornings. So someone who had missed a turn, or turned wrong, can seem to have copied a person behind them, as in about one copy in twenty. The alternative is to draw each as they faced when they caught it.
+- **May the words under the park be cut?** Taken as yes: they get three rows, and end in "…" if they need more. At 80 columns that rarely cuts a move's list of makers, and on a narrow screen it often does. A trace always names its maker. The alternative is to take rows from the lawn.
 
 ## Rules that must always hold
 1. A learner copies only someone who is in front of them, with nobody in the way.
@@ -26,7 +29,7 @@
 - Four copies make a beginner sure of a move. Going by memory counts half as much as copying. Doing it the other way wears a memory down, and then replaces it.
 - A sure learner starts on the count and copies nobody, unless they're wrong and have a close teacher in view.
 - Someone who remembers a mistake, and then copies the same one from another origin, still remembers the first origin.
-- Four learners start with no memories, and eight with hazy ones, mostly of the turns. Learners keep off the edges and never start three abreast, so a teacher can always be put close in front of any of them.
+- Four learners start with no memories. The other eight get hazy ones by chance, mostly of the turns, so in a rare park one of them has none either. Learners keep off the edges and never start three abreast, so a teacher can always be put close in front of any of them.
 - A teacher who is moved skips over taken spots, and stops at the edge.
 - Skipping, replaying or changing the speed never changes what's learned.
 - The preview between mornings shows a move that no learner remembers, whatever they really know.

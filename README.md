@@ -33,22 +33,22 @@ In every move:
 
 Over any number of mornings:
 - Each move starts from where people stand, the way that the last move left them facing, and what they had learned by the end of the morning before.
-- A learner remembers only what they came with or have done. Going by memory counts half as much as copying, and waiting teaches nothing. Four copies in a row, all right or all wrong, make a beginner sure, and nine make any learner sure of the way that they copied.
+- A learner remembers only what they came with or have done. Going by memory counts half as much as copying, except that a wrong guess replaces a hazy memory at once. Waiting teaches nothing. Four copies in a row, all right or all wrong, make a beginner sure, and nine make any learner sure of the way that they copied.
 - Every mistake that's made or remembered names someone who really slipped on that morning, and then each person who really copied it from the one before, down to whoever has it now.
 - No two people have the same spot. The viewer moves only the teachers, and only between mornings. Nothing but beginning a morning changes what anyone knows.
 
 On the page that's handed over to be painted:
 - During a morning, a figure stays as it was until its owner starts. If a learner is moving, their model was already moving a tick earlier. Only someone who waits is marked as waiting, and only someone who is wrong as mistaken.
 - Each sight line joins a learner to their model. The spots that are lit are exactly those that the chosen person could see as the move began.
-- The list of mistakes has every one that was made on the last morning or is remembered, under its own origin, and no other.
+- The list of mistakes has every one that was made on the last morning or is remembered, just once and under its own origin, and no other.
 - A trace picks out whoever first made the mistake, and marks those who have it. It has a line wherever the mistake passed between two people on its way to them, and nowhere else.
 
 ## What's only tested
-- Painting a page, and choosing which page or which mistake to show. Tests read the cells of an 80 by 24 screen, to see who moves on each tick of a morning, which spots are lit, and whom a trace picks out and joins.
+- Painting a page, and choosing which page or which mistake to show. Tests read the cells of an 80 by 24 screen, to see who moves on each tick of a morning, which spots are lit, and whom a trace picks out and joins. Others paint packed crowds at a range of sizes, to see that nobody is painted over and that every line shows.
 - The words, the colors, the chart, which pose or step a figure makes, the preview between mornings, and the keys.
 - How far off the line of sight a body still blocks it. That's compared with a ruler for every three spots on the lawn.
 - How distance slows a learner down, and how likely a slip is.
 - Inventing the routine, where the learners stand, and what they remember at first, apart from its having no mistakes.
-- That a group left alone learns some mistakes, and that a patient viewer can teach it the whole routine, in 20 parks.
+- That a group left alone learns some mistakes, in 5 parks, and that a patient viewer can teach it the whole routine, in 20.
 
 The proofs are about calls that return. Indexes and arithmetic that the compiler couldn't prove safe are checked as the program runs.
