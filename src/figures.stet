@@ -109,6 +109,7 @@ pub fn sight_lines(round: Round, tick: Size, is_turn: Bool = false) -> List<Thre
 
   var threads = List<Thread>()
   for person, action in round.actions {
+    // Lines are only added, so everyone who has been given one still has it.
     invariant every learner in 0..person {
       if has_seen_model_move(round, learner, tick) {
         any thread in threads { is_line_to(thread, round, learner, tick) }
