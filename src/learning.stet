@@ -17,9 +17,11 @@ pub fn learn(edit knowledge: Knowledge, done: Action) {
   knowledge = match knowledge {
     :by_heart => :by_heart
     :nothing => :remembered(memory.practiced(none, done.version, practice))
+    // Only copying makes a mistake any firmer.
+    :remembered(kept) if practice is :recalling and not kept.version.is_right() => :remembered(kept)
     // Someone who misremembers a move doesn't know it, so from then on that's how they recall it.
-    :remembered(kept) if practice is :recalling and kept.version != done.version => {
-      :remembered(Memory { ..kept, version: done.version })
+    :remembered(_) if practice is :recalling and not done.version.is_right() => {
+      :remembered(Memory { version: done.version, strength: memory.min_strength })
     }
     :remembered(kept) => :remembered(memory.practiced(kept, done.version, practice))
   }
@@ -32,8 +34,10 @@ pub spec fn has_learned(before: Knowledge, done: Action, after: Knowledge) -> Bo
   match before {
     :by_heart => after is :by_heart
     :nothing => remembers(after, done.version, gain)
-    :remembered(kept) => if not is_copy and kept.version != done.version {
-      remembers(after, done.version, kept.strength)
+    :remembered(kept) => if not is_copy and kept.version is :wrong(_) {
+      after == before
+    } else if not is_copy and done.version is :wrong(_) {
+      remembers(after, done.version, 1)
     } else if (kept.version is :right) == (done.version is :right) {
       remembers(after, kept.version, min(kept.strength + gain, 10))
     } else if kept.strength > gain {

@@ -33,7 +33,9 @@ pub const sure_strength = 8
 // It goes a little past sure, so a long habit takes a while to shake.
 const max_strength = 10
 
-pub type Strength = Int where 1 <= it <= max_strength
+pub const min_strength = 1
+
+pub type Strength = Int where min_strength <= it <= max_strength
 
 pub data Memory { version: Version, strength: Strength }
 
@@ -62,7 +64,7 @@ pub fn practiced(memory: Memory?, done: Version, practice: Practice) -> Memory {
   } else if before.strength > practice.gain {
     Memory { ..before, strength: before.strength - practice.gain }
   } else {
-    Memory { version: done, strength: max(practice.gain - before.strength, 1) }
+    Memory { version: done, strength: max(practice.gain - before.strength, min_strength) }
   }
 }
 

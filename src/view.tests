@@ -1,6 +1,6 @@
 import ./group
 import ./lawn { Spot }
-import ./viewer { Viewer, down, left, right, up }
+import ./viewer { Viewer, down, left, named, right, up }
 
 test "the arrows move the chosen teacher" {
   var viewer = Viewer()
@@ -91,6 +91,32 @@ test "between mornings, the screen says how much has been learned" {
   screen_later = viewer.press(" \r".repeat(7))
   expect screen_later.contains("is {viewer.app.park.progress().right * 100 / 156}% learned")
   expect not screen_later.contains("is 0% learned")
+}
+
+// What the chart shows of move 8, for each of these learners.
+fn eighth_move(edit viewer: Viewer, names: [Text]) -> List<Text> {
+  screen = viewer.look()
+  names.map(name => screen.chart_at(named(name), 7))
+}
+
+test "a wrong guess becomes a habit for those who copy it, and not for its maker" {
+  var viewer = Viewer(1)
+  _ = viewer.press(" \r".repeat(3))
+  expect eighth_move(edit viewer, ["Dev", "Ivo", "Finn"]) == ["wrong", "wrong", "wrong"]
+  for _ in 4..=12 {
+    _ = viewer.press(" \r")
+    expect eighth_move(edit viewer, ["Dev", "Ivo", "Finn"]) == ["habit", "habit", "wrong"]
+  }
+
+  expect viewer.open_trace(8, "Finn", 1).contains("First made by Finn on morning 1")
+}
+
+test "one right copy replaces a mistake that was never copied, however old it is" {
+  var viewer = Viewer(1)
+  _ = viewer.press(" \r".repeat(12) + "\t{down}")
+  expect viewer.press("  " + right.repeat(7) + down.repeat(9)).contains("Finn copies Noor.")
+  _ = viewer.press("\r")
+  expect eighth_move(edit viewer, ["Dev", "Ivo", "Finn"]) == ["habit", "habit", "▁"]
 }
 
 test "there's nothing to trace before the first morning" {

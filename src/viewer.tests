@@ -2,13 +2,19 @@
 import extra/term_ui as ui
 import extra/tui { Color, Frame, Style }
 import ./app { App }
+import ./group { Person }
 import ./lawn { Spot }
+import ./routine { Count }
 import ./view
 
 pub const up = "\x1b[A"
 pub const down = "\x1b[B"
 pub const right = "\x1b[C"
 pub const left = "\x1b[D"
+
+pub fn named(name: Str) -> Person {
+  List.filled_by(group.size, person => group.name(person)).find(name) else panic("nobody is {name}")
+}
 
 // Runs the view with no terminal.
 pub data Viewer { app: App, session: ui.Session }
@@ -25,6 +31,16 @@ pub fn Viewer.press(edit self, keys: Str) -> Text {
 
 fn Viewer.render(edit self) -> Frame {
   @session.render((edit provider) => with ui.View = edit provider { view.show(edit @app) })
+}
+
+// Goes from between mornings to the trace of the mistake that `maker` made in this move, which is
+// numbered as on the screen. Returns the text on the screen.
+pub fn Viewer.open_trace(edit self, move: Int, maker: Str, morning: Int) -> Text {
+  found = @app.mistakes().find_where(entry => {
+    (entry.count + 1, entry.origin.person, entry.origin.morning) == (move, named(maker), morning)
+  })
+
+  @press("m" + right.repeat(found else panic("that mistake isn't going around")))
 }
 
 // Lets time pass, a frame at a time, and returns the text on the screen.
@@ -71,6 +87,12 @@ pub fn Screen.ground_at(self, spot: Spot) -> Color { @near(spot, -3, -1).style.b
 
 // A » goes here.
 pub fn Screen.is_picked_out(self, spot: Spot) -> Bool { @near(spot, -2, -1).glyph == '»' }
+
+// What the chart gives a learner for a move: "habit", "wrong", or else the bar itself.
+pub fn Screen.chart_at(self, learner: Person, count: Count) -> Text {
+  cell = @rows[4 + learner - group.teacher_count][66 + count]
+  if cell.glyph != '!' { "{cell.glyph}" } else if cell.style.reverse { "habit" } else { "wrong" }
+}
 
 // The column and row of each cell that's part of a dotted line.
 pub fn Screen.dots(self) -> List<(Int, Int)> {
