@@ -34,6 +34,7 @@ In every move:
 Over any number of mornings:
 - Each move starts from where people stand, the way that the last move left them facing, and what they had learned by the end of the morning before.
 - A learner remembers only what they came with or have done. Going by a right memory counts half as much as copying, and going by a wrong one leaves it just as it was. A wrong guess replaces a hazy right memory at once, with the faintest there is. Waiting teaches nothing. Four copies in a row, all right or all wrong, make a beginner sure, and nine make any learner sure of the way that they copied.
+- Nobody is sure of a wrong move without having copied it wrong on at least four mornings. Misreading a model counts as copying it wrong.
 - Every mistake that's made or remembered names someone who really slipped on that morning, and then each person who really copied it from the one before, down to whoever has it now.
 - No two people have the same spot. The viewer moves only the teachers, and only between mornings. Nothing but beginning a morning changes what anyone knows.
 

@@ -55,6 +55,20 @@ pub spec fn is_carried(round: Round, person: Int, after: Knowledge) -> Bool {
   has_learned(before, done, after)
 }
 
+// They followed a model, and did the move wrong, whether the model did or they misread it.
+pub spec fn is_wrong_copy(action: Action?) -> Bool {
+  action is some(done) and done.cue.source is :model(_) and done.version is :wrong(_)
+}
+
+// A mistake is no firmer than a guess and this many wrong copies can make it.
+pub spec fn is_earned(known: Knowledge, wrong_copies: Int) -> Bool {
+  if known is :remembered(kept) and kept.version is :wrong(_) {
+    kept.strength <= 1 + 2 * wrong_copies
+  } else {
+    true
+  }
+}
+
 spec fn remembers(knowledge: Knowledge, version: Version, strength: Int) -> Bool {
   knowledge is :remembered(kept) and kept.version == version and kept.strength == strength
 }

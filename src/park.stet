@@ -36,6 +36,13 @@ pub type Park {
     }
   }
 
+  // A mistake is only as firm as copying has made it.
+  claim every count in 0..routine.length {
+    every person in 0..group.size {
+      learning.is_earned(@minds[person].knowledge[count], wrong_copies(@past, person, count))
+    }
+  }
+
   // What's known at the end of one morning is what's known at the start of the next.
   claim every method except [practice] { knows_the_same(old self, self) }
 
@@ -52,6 +59,22 @@ spec fn is_mind_of(person: Int, mind: Mind) -> Bool {
 }
 
 pub spec fn is_latest(park: Park, morning: Morning) -> Bool { park.past.last() == morning }
+
+// On how many of these mornings someone copied this move wrong.
+spec fn wrong_copies(past: [List<Round>], person: Int, count: Int) -> Int {
+  past.count(
+    morning => morning.get(count) is some(round)
+      and round.actions.get(person) is some(action)
+      and learning.is_wrong_copy(action)
+  )
+}
+
+// Nobody is sure of a wrong move without having copied it wrong at least four times.
+pub proof fn a_wrong_habit_takes_four_copies(park: Park, person: Person, count: Count) {
+  claim if park.knowledge(person, count) is :remembered(kept) and kept.is_sure() {
+    kept.version is :right or wrong_copies(park.past, person, count) >= 4
+  }
+}
 
 spec fn has_no_mistakes(mind: Mind) -> Bool {
   every known in mind.knowledge {

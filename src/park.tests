@@ -78,6 +78,28 @@ test "histories stay true over a long season" {
   expect has_long_history == (seed != 3)
 }
 
+// For each wrong habit that forms in 20 mornings, how often its owner had copied the move wrong.
+fn copies_behind_habits(seed: Int) -> List<Int> {
+  var park = Park(seed), copies = Map<(Count, Int), Int>(), found = List<Int>()
+  for _ in 0..20 {
+    for count, this_round in park.practice() {
+      for person, action in this_round.actions {
+        done = action else continue
+        edit wrong = copies.get_or_insert((count, person), 0)
+        if done.cue.source is :model(_) and done.version is :wrong(_) { wrong += 1 }
+        :remembered(kept) = park.knowledge(person, count) else continue
+        if kept.is_sure() and kept.version is :wrong(_) { found.push(wrong) }
+      }
+    }
+  }
+
+  found
+}
+
+test "a wrong habit takes four wrong copies, and some take no more" {
+  expect List.filled_by(10, at => at + 1).flat_map(seed => copies_behind_habits(seed)).min() == 4
+}
+
 test "each round starts from where people stand, how they last turned and what they knew" (
   seed: Int,
   plan: Plan,
