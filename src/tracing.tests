@@ -1,4 +1,4 @@
-import ./viewer { Viewer, chest, right }
+import ./viewer { Viewer, chest, named, right }
 
 // Whether a cell is on the straight line between two people, give or take one.
 fn is_between(cell: (Int, Int), from: Spot, to: Spot) -> Bool {
@@ -89,4 +89,56 @@ test "the viewer can reach every mistake, however many are going around" {
   }
 
   expect mistakes.size > 12
+}
+
+// The landmark that each person faces on the screen.
+fn landmarks_faced(edit viewer: Viewer) -> List<Text> {
+  (screen, spots) = (viewer.look(), viewer.app.park.formation.spots)
+  List.filled_by(group.size, person => "{screen.facing_of(person, spots[person]).landmark}")
+}
+
+// The landmark that someone really faced as a move began, on the last morning.
+fn really_faced(app: App, name: Str, move: Int) -> Text {
+  morning = app.last_morning else panic("a morning has begun")
+  morning[move - 1].people[named(name)].facing.landmark
+}
+
+test "someone who had missed a turn is shown facing the person they copied" {
+  var viewer = Viewer(9)
+  _ = viewer.press(" \rm")
+  for person, landmark in landmarks_faced(edit viewer) {
+    expect landmark == if person == named("Hana") { "pond" } else { "gate" }
+  }
+}
+
+test "those who turned wrong are shown facing as they did before they turned" {
+  var viewer = Viewer(4)
+  text = viewer.press(" \rm")
+  expect text.contains("Move 6: Turn to the pond instead of Turn to the gate")
+  expect text.contains("First made by Bo on morning 1")
+  expect landmarks_faced(edit viewer) == List.filled(group.size, "sunrise")
+
+  screen = viewer.look()
+  for person, spot in viewer.app.park.formation.spots {
+    has_turned = group.name(person) is "Bo" | "Cleo" | "Hana" | "Jun"
+    expect (screen.mark_at(spot) == '!') == has_turned
+    expect screen.body_at(spot)[1].starts_with("╭") == has_turned
+  }
+}
+
+test "a maker faces as they did when they made the mistake, and not as they have since" {
+  var viewer = Viewer(15)
+  _ = viewer.press(" \r \r")
+  expect really_faced(viewer.app, "Ivo", 7) == "gate"
+  _ = viewer.open_trace(7, "Ivo", 1)
+  expect landmarks_faced(edit viewer)[named("Ivo")] == "pond"
+}
+
+test "a maker who catches their own mistake back faces as they did when they caught it" {
+  var viewer = Viewer(26)
+  _ = viewer.press(" \r".repeat(3))
+  expect really_faced(viewer.app, "Lena", 7) == "gate"
+  _ = viewer.press(" \r")
+  _ = viewer.open_trace(7, "Lena", 3)
+  expect landmarks_faced(edit viewer)[named("Lena")] == "pond"
 }

@@ -3,7 +3,7 @@ import extra/term_ui as ui
 import extra/tui { Color, Frame, Style }
 import ./app { App }
 import ./group { Person }
-import ./lawn { Spot }
+import ./lawn { Facing, Spot }
 import ./routine { Count }
 import ./view
 
@@ -77,6 +77,30 @@ fn Screen.near(self, spot: Spot, across: Int, below: Int) -> Cell {
 // The head and chest of someone who hasn't stepped away.
 pub fn Screen.body_at(self, spot: Spot) -> List<Text> {
   [-1, 0].map(below => [-1, 0, 1].map(across => "{@near(spot, across, below).glyph}").join(""))
+}
+
+// How many columns and rows a step has taken someone from their spot.
+pub fn Screen.shift_of(self, person: Person, spot: Spot) -> (Int, Int) {
+  initial = group.name(person).char_list()[0]
+  for below in -1..=1 {
+    for across in -2..=2 {
+      if @near(spot, across, below).glyph == initial { return (across, below) }
+    }
+  }
+
+  panic("{group.name(person)} is hidden")
+}
+
+// The way that someone's head points, wherever a step has taken them.
+pub fn Screen.facing_of(self, person: Person, spot: Spot) -> Facing {
+  (across, below) = @shift_of(person, spot)
+  match @near(spot, across, below - 1).glyph {
+    '▲' => :north
+    '►' => :east
+    '▼' => :south
+    '◄' => :west
+    else => panic("{group.name(person)} has no head")
+  }
 }
 
 // A ? or a ! goes here.
