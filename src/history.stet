@@ -1,5 +1,6 @@
 // What it means for a mistake's history to be true, and why it always is. Nothing here is built.
 // `past` has every morning so far, each with a round for every move.
+import ./lawn { Facing }
 import ./memory { Link, Mistake, Version }
 import ./round { Knowledge, Round }
 
@@ -32,6 +33,11 @@ spec fn round_at(link: Link, past: [List<Round>], count: Int) -> Round? {
   morning = try past.get(link.morning - 1)
   round = try morning.get(count)
   if link.person < round.actions.size { round } else { none }
+}
+
+// They faced this way as the move began, that morning.
+pub spec fn faced(link: Link, facing: Facing, past: [List<Round>], count: Int) -> Bool {
+  round_at(link, past, count) is some(round) and round.people[link.person].facing == facing
 }
 
 // They did the move wrong that morning, though what they went by was right.

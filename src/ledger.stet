@@ -178,3 +178,15 @@ spec fn has_hop(mistake: Mistake, hops: Int, from: Int, to: Int) -> Bool {
     history.link_at(mistake, at).person == from and mistake.copiers[at].person == to
   }
 }
+
+// One of these histories has that person make or catch the mistake on that morning.
+pub spec fn has_link(copies: [Mistake], link: Link) -> Bool {
+  any mistake in copies { mistake.origin == link or mistake.copiers.has(link) }
+}
+
+// And none of them gives that person a later morning.
+pub spec fn is_last_link(copies: [Mistake], link: Link) -> Bool {
+  has_link(copies, link) and every other: Link {
+    if has_link(copies, other) and other.person == link.person { other.morning <= link.morning }
+  }
+}

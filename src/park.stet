@@ -4,7 +4,7 @@ import ./group { Formation, Person, Teacher }
 import ./history
 import ./lawn { Facing }
 import ./learning
-import ./memory { Memory, Version }
+import ./memory { Link, Memory, Version }
 import ./round { Knowledge, Luck, Patience, Performer, Round }
 import ./routine { Count, Move, Routine }
 
@@ -59,6 +59,10 @@ spec fn is_mind_of(person: Int, mind: Mind) -> Bool {
 }
 
 pub spec fn is_latest(park: Park, morning: Morning) -> Bool { park.past.last() == morning }
+
+pub spec fn was_facing(park: Park, link: Link, count: Int, facing: Facing) -> Bool {
+  history.faced(link, facing, park.past, count)
+}
 
 // On how many of these mornings someone copied this move wrong.
 spec fn wrong_copies(past: [List<Round>], person: Int, count: Int) -> Int {

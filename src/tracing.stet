@@ -4,10 +4,13 @@ import ./app { App, Trace }
 import ./chart { Chart }
 import ./figures
 import ./group { Person }
+import ./history
 import ./lawn { Spot }
 import ./ledger { Entry }
+import ./memory { Link }
 import ./page { Page }
 import ./palette
+import ./park { Park, was_facing }
 import ./routine
 import ./scene { Figure, Scene, Thread }
 import ./story
@@ -20,7 +23,10 @@ pub fn handle_keys(edit app: App) {
 }
 
 pub fn describe(app: App, trace: Trace) -> Page {
+  proved require app.mode == :tracing(trace)
   claim shows_spread(result.scene, trace.entry(), app.park.formation.spots)
+  claim shows_how_they_faced(result.scene, trace.entry(), app.park)
+  claim shows_models_in_front(result.scene, trace.entry())
   claim result.chart.person == trace.entry().origin.person
 
   entry = trace.entry()
@@ -57,6 +63,36 @@ spec fn shows_spread(scene: Scene, entry: Entry, spots: [Spot]) -> Bool {
       }
     }
     and every thread in scene.threads { spots.has(thread.from) and spots.has(thread.to) }
+}
+
+// Whoever is in the mistake's histories faces as they really did, on the last morning that those
+// give them. Everyone else faces as the routine says.
+spec fn shows_how_they_faced(scene: Scene, entry: Entry, park: Park) -> Bool {
+  (every link: Link {
+    if ledger.is_last_link(entry.copies, link) {
+      link.person < group.size
+        and was_facing(park, link, entry.count, scene.figures[link.person].facing)
+    }
+  })
+    and every person in 0..group.size {
+      scene.figures[person].facing == routine.facing_before(park.routine, entry.count)
+        or any link: Link {
+          link.person == person and ledger.has_link(entry.copies, link)
+        }
+    }
+}
+
+// Nobody seems to have last caught the mistake from someone who is behind or beside them.
+spec fn shows_models_in_front(scene: Scene, entry: Entry) -> Bool {
+  every mistake in entry.copies {
+    every at in 0..mistake.copiers.size {
+      if ledger.is_last_link(entry.copies, mistake.copiers[at]) {
+        scene.figures.get(mistake.copiers[at].person) is some(copier)
+          and scene.figures.get(history.link_at(mistake, at).person) is some(model)
+          and lawn.is_in_front(copier.spot, copier.facing, model.spot)
+      }
+    }
+  }
 }
 
 fn family_tree(app: App, entry: Entry) -> Scene {

@@ -1,3 +1,5 @@
+import ./lawn { Facing }
+import ./park { Morning }
 import ./viewer { Viewer, chest, named, right }
 
 // Whether a cell is on the straight line between two people, give or take one.
@@ -141,4 +143,51 @@ test "a maker who catches their own mistake back faces as they did when they cau
   _ = viewer.press(" \r")
   _ = viewer.open_trace(7, "Lena", 3)
   expect landmarks_faced(edit viewer)[named("Lena")] == "pond"
+}
+
+// Compares everyone in each trace with what really happened on `mornings`.
+fn check_facings(edit viewer: Viewer, mornings: [Morning]) {
+  (spots, moves) = (copy viewer.app.park.formation.spots, copy viewer.app.park.routine)
+  _ = viewer.press("m")
+  for entry in viewer.app.mistakes() {
+    screen = viewer.look()
+    links = entry.copies.flat_map(mistake => [mistake.origin] + mistake.copiers)
+    for person, spot in spots {
+      shown = screen.facing_of(person, spot)
+      latest = links.filter(link => link.person == person).map(link => link.morning).max() else {
+        expect shown == routine.facing_before(moves, entry.count)
+        continue
+      }
+
+      round = mornings[latest - 1][entry.count]
+      expect shown == round.people[person].facing
+      if round.actions[person]?.cue.source is some(:model(model))
+          and round.actions[model]?.version is some(:wrong(_)) {
+        expect lawn.is_in_front(spot, shown, spots[model])
+      }
+    }
+
+    _ = viewer.press(right)
+  }
+
+  _ = viewer.press("m")
+}
+
+type Season = Int where 1 <= it <= 6
+
+test "in any trace, people face as they really did, with their last model in front of them" (
+  seed: Int,
+  season: Season,
+  walks: List<Facing>,
+) {
+  set_time_limit(120s)
+  var viewer = Viewer(seed), mornings = List<Morning>()
+  for day in 0..season {
+    // The teachers take turns to walk, a few paces before each morning.
+    for toward in walks.chunks(4).get(day) else [] { viewer.app.move_teacher(toward) }
+    _ = viewer.press("\t \r")
+    mornings.push(viewer.app.last_morning else panic("a morning has begun"))
+  }
+
+  check_facings(edit viewer, mornings)
 }
