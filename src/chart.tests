@@ -27,7 +27,7 @@ test "the chart doesn't give away the rest of the morning" {
 }
 
 test "a mistake is marked however sure it is, and stands out once it's a habit" {
-  slip: Version = :wrong(Mistake { origin: Link { person: 3, morning: 1 } })
+  slip: Version = :wrong(Mistake { origin: Link { person: 3, morning: 1, facing: :north } })
   strength = each(1..=10)
   (glyph, style) = cell(:remembered(Memory { version: slip, strength }))
   expect glyph == "!" and style.color == palette.mistake and style.reverse == (strength >= 8)

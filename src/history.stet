@@ -1,6 +1,7 @@
 // What it means for a mistake's history to be true, and why it always is. Nothing here is built.
 // `past` has every morning so far, each with a round for every move.
-import ./lawn { Facing }
+import ./group
+import ./lawn { Facing, Spot }
 import ./memory { Link, Mistake, Version }
 import ./round { Knowledge, Round }
 
@@ -44,7 +45,7 @@ pub spec fn faced(link: Link, facing: Facing, past: [List<Round>], count: Int) -
 spec fn slipped(maker: Link, past: [List<Round>], count: Int) -> Bool {
   round = round_at(maker, past, count) else return false
   done = round.actions[maker.person] else return false
-  done.version is :wrong(_) and match done.cue.source {
+  done.version is :wrong(_) and faced(maker, maker.facing, past, count) and match done.cue.source {
     :heart => false
     :habit | :guess =>
       round.people[maker.person].knowledge is :remembered(kept) and kept.version is :right
@@ -57,10 +58,59 @@ spec fn copied(copier: Link, giver: Link, origin: Link, past: [List<Round>], cou
   round = round_at(copier, past, count) else return false
   done = round.actions[copier.person] else return false
   done.cue.source == :model(giver.person)
+    and faced(copier, copier.facing, past, count)
     and giver.morning <= copier.morning
     and done.version.origin() == origin
     and round.actions[giver.person] is some(example)
     and example.version.origin() == origin
+}
+
+// The teachers have always known every move, and the learners have always stood on these spots.
+pub spec fn is_same_group(past: [List<Round>], spots: [Spot]) -> Bool {
+  spots.size == group.size and every morning in past {
+    every round in morning {
+      round.people.size == group.size and every person in 0..group.size {
+        if person < 3 {
+          round.people[person].knowledge is :by_heart
+        } else {
+          round.people[person].spot == spots[person]
+        }
+      }
+    }
+  }
+}
+
+// Each link has the way that its person really faced, and each copier faced the one before them.
+pub spec fn has_true_facings(
+  mistake: Mistake,
+  past: [List<Round>],
+  count: Int,
+  spots: [Spot],
+) -> Bool {
+  mistake.origin.person < spots.size
+    and faced(mistake.origin, mistake.origin.facing, past, count)
+    and every at in 0..mistake.copiers.size {
+      mistake.copiers[at].person < spots.size
+        and link_at(mistake, at).person < spots.size
+        and faced(mistake.copiers[at], mistake.copiers[at].facing, past, count)
+        and lawn.is_in_front(
+          spots[mistake.copiers[at].person],
+          mistake.copiers[at].facing,
+          spots[link_at(mistake, at).person],
+        )
+    }
+}
+
+// Only learners make mistakes, and they never change places, so a model who was in front still is.
+pub proof fn facings_are_true(
+  mistake: Mistake,
+  person: Int,
+  past: [List<Round>],
+  count: Int,
+  spots: [Spot],
+) {
+  require is_traced(:wrong(mistake), person, past, count), is_same_group(past, spots)
+  claim has_true_facings(mistake, past, count, spots)
 }
 
 // Another morning makes no history false.

@@ -1,7 +1,7 @@
 import ./memory { Link, Mistake }
 import ./round { Cue, Source }
 
-const slip: Version = :wrong(Mistake { origin: Link { person: 3, morning: 1 } })
+const slip: Version = :wrong(Mistake { origin: Link { person: 3, morning: 1, facing: :north } })
 
 fn recalls(take version: Version, strength: memory.Strength) -> Knowledge {
   :remembered(Memory { version, strength })

@@ -2,7 +2,7 @@
 import ./group { Person }
 import ./history
 import ./memory { Link, Mistake }
-import ./park { Morning, Park }
+import ./park { Morning, Park, has_mistake }
 import ./routine { Count }
 
 pub data Entry {
@@ -67,12 +67,8 @@ spec fn are_distinct_mistakes(listed: [Entry]) -> Bool {
   }
 }
 
-// They made this mistake that morning, or remember it now.
 spec fn is_real(seen: Sighting, park: Park, morning: Morning) -> Bool {
-  (morning[seen.count].actions.get(seen.person) is some(some(done))
-      and done.version == :wrong(seen.mistake))
-    or (park.knowledge(seen.person, seen.count) is :remembered(kept)
-      and kept.version == :wrong(seen.mistake))
+  has_mistake(park, morning, seen.count, seen.person, seen.mistake)
 }
 
 spec fn lists(entry: Entry, seen: Sighting) -> Bool {
@@ -177,6 +173,19 @@ spec fn has_hop(mistake: Mistake, hops: Int, from: Int, to: Int) -> Bool {
   any at in 0..hops {
     history.link_at(mistake, at).person == from and mistake.copiers[at].person == to
   }
+}
+
+// The last time that the histories have someone make or catch the mistake, if they ever do.
+pub fn Entry.last_link(self, person: Person) -> Link? {
+  claim match result {
+    some(link) => link.person == person and is_last_link(@copies, link)
+    none => every link: Link { link.person != person or not has_link(@copies, link) }
+  }
+
+  @copies
+    .flat_map(mistake => [mistake.origin] + mistake.copiers)
+    .filter(link => link.person == person)
+    .max_by(link => link.morning)
 }
 
 // One of these histories has that person make or catch the mistake on that morning.

@@ -22,7 +22,7 @@ test "every mistake that's made or remembered is listed once, under its origin, 
 }
 
 test "histories that share a beginning make a tree" {
-  links = List.filled_by(4, person => Link { person, morning: 1 })
+  links = List.filled_by(4, person => Link { person, morning: 1, facing: :north })
   copies: List<Mistake> = [
     Mistake { origin: links[0], copiers: [links[1], links[2]] },
     Mistake { origin: links[0], copiers: [links[1], links[3]] },

@@ -1,7 +1,9 @@
 // What a learner remembers of one move, and where a mistake in it came from.
+import ./lawn { Facing }
 
-// Someone on some morning. `person` is their position in the group.
-pub data Link { person: Size, morning: Size }
+// Someone on some morning, and how they faced as the move began. `person` is their position in the
+// group.
+pub data Link { person: Size, morning: Size, facing: Facing }
 
 // A mistake carries its own history, so there's no way to have one that can't be traced.
 pub data Mistake {

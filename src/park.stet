@@ -4,7 +4,7 @@ import ./group { Formation, Person, Teacher }
 import ./history
 import ./lawn { Facing }
 import ./learning
-import ./memory { Link, Memory, Version }
+import ./memory { Link, Memory, Mistake, Version }
 import ./round { Knowledge, Luck, Patience, Performer, Round }
 import ./routine { Count, Move, Routine }
 
@@ -28,6 +28,7 @@ pub type Park {
   claim @minds.size == group.size
   claim every person in 0..group.size { is_mind_of(person, @minds[person]) }
   claim @past.size == @mornings_done
+  claim history.is_same_group(@past, @formation.spots)
 
   // Every mistake that's remembered leads back, through copies that really happened, to its maker.
   claim every count in 0..routine.length {
@@ -35,6 +36,9 @@ pub type Park {
       history.is_memory_traced(@minds[person].knowledge[count], person, @past, count)
     }
   }
+
+  // So does every one that was made on the last morning.
+  claim if @past.last() is some(morning) { is_morning_traced(morning, @past) }
 
   // A mistake is only as firm as copying has made it.
   claim every count in 0..routine.length {
@@ -59,6 +63,47 @@ spec fn is_mind_of(person: Int, mind: Mind) -> Bool {
 }
 
 pub spec fn is_latest(park: Park, morning: Morning) -> Bool { park.past.last() == morning }
+
+spec fn is_morning_traced(morning: [Round], past: [List<Round>]) -> Bool {
+  every count in 0..routine.length {
+    every person in 0..group.size {
+      if morning.get(count) is some(round) and round.actions.get(person) is some(some(done)) {
+        history.is_traced(done.version, person, past, count)
+      }
+    }
+  }
+}
+
+pub spec fn has_true_facings(park: Park, mistake: Mistake, count: Int) -> Bool {
+  history.has_true_facings(mistake, park.past, count, park.formation.spots)
+}
+
+// Every mistake that's going around has the way that each person in its history really faced.
+pub proof fn facings_are_true(
+  park: Park,
+  morning: Morning,
+  count: Count,
+  person: Person,
+  mistake: Mistake,
+) {
+  require is_latest(park, morning)
+  require has_mistake(park, morning, count, person, mistake)
+  claim has_true_facings(park, mistake, count)
+
+  history.facings_are_true(mistake, person, park.past, count, park.formation.spots)
+}
+
+// They made this mistake that morning, or remember it now.
+pub spec fn has_mistake(
+  park: Park,
+  morning: Morning,
+  count: Count,
+  person: Person,
+  mistake: Mistake,
+) -> Bool {
+  (morning[count].actions.get(person) is some(some(done)) and done.version == :wrong(mistake))
+    or (park.knowledge(person, count) is :remembered(kept) and kept.version == :wrong(mistake))
+}
 
 pub spec fn was_facing(park: Park, link: Link, count: Int, facing: Facing) -> Bool {
   history.faced(link, facing, park.past, count)
@@ -154,13 +199,7 @@ pub fn Park.practice(edit self) -> Morning {
 
   // Every mistake that's made can be traced too.
   claim @past == old @past + [result]
-  claim every count in 0..routine.length {
-    every person in 0..group.size {
-      if result[count].actions[person] is some(done) {
-        history.is_traced(done.version, person, @past, count)
-      }
-    }
-  }
+  claim is_morning_traced(result, @past)
 
   // The experienced members do every move right, and on the count.
   claim every count in 0..routine.length {

@@ -16,16 +16,20 @@ fn retrace(mornings: [Morning], count: Count, start: Link) -> List<Link> {
     if done.cue.source is :model(model) {
       links.insert(0, at)
       if this_round.actions[model]?.version == :right { return links }
-      at = Link { ..at, person: model }
+      at = link_to(mornings, count, model, at.morning)
     } else if remembers_it_wrong(this_round.people[at.person]) {
       // Go back to the morning on which they took it to heart.
       while remembers_it_wrong(mornings[at.morning - 1][count].people[at.person]) {
-        at.morning -= 1
+        at = link_to(mornings, count, at.person, at.morning - 1)
       }
     } else {
       return [at] + links
     }
   }
+}
+
+fn link_to(mornings: [Morning], count: Count, person: Size, morning: Size) -> Link {
+  Link { person, morning, facing: mornings[morning - 1][count].people[person].facing }
 }
 
 fn remembers_it_wrong(person: Performer) -> Bool {
@@ -47,7 +51,7 @@ fn check_histories(mornings: [Morning]) {
       for person, action in this_round.actions {
         some(:wrong(mistake)) = action?.version else continue
         expect [mistake.origin] + mistake.copiers
-          == retrace(mornings, count, Link { person, morning: index + 1 })
+          == retrace(mornings, count, link_to(mornings, count, person, index + 1))
       }
     }
   }

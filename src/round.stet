@@ -128,34 +128,38 @@ spec fn has_no_cue_before(people: [Performer], actions: [Action?], who: Int, tim
 // it has the history of the one that it came from.
 spec fn has_true_history(people: [Performer], actions: [Action?], who: Int, morning: Int) -> Bool {
   action = actions[who] else return true
+  facing = people[who].facing
   match action.cue.source {
     :heart => action.version is :right
     :habit | :guess => people[who].knowledge is :remembered(kept)
       and if kept.version is :right {
-        is_right_or_first(action.version, who, morning)
+        is_right_or_first(action.version, who, morning, facing)
       } else {
         action.version == kept.version
       }
     :model(model) => model < actions.size
       and actions[model] is some(example)
       and match example.version {
-        :right => is_right_or_first(action.version, who, morning)
-        :wrong(seen) => action.version is :wrong(made) and extends(made, seen, who, morning)
+        :right => is_right_or_first(action.version, who, morning, facing)
+        :wrong(seen) => action.version is :wrong(made) and extends(made, seen, who, morning, facing)
       }
   }
 }
 
-spec fn is_right_or_first(version: Version, who: Int, morning: Int) -> Bool {
+spec fn is_right_or_first(version: Version, who: Int, morning: Int, facing: Facing) -> Bool {
   :wrong(made) = version else return true
-  made.origin.person == who and made.origin.morning == morning and made.copiers.size == 0
+  is_link_to(made.origin, who, morning, facing) and made.copiers.size == 0
 }
 
-spec fn extends(made: Mistake, seen: Mistake, who: Int, morning: Int) -> Bool {
+spec fn extends(made: Mistake, seen: Mistake, who: Int, morning: Int, facing: Facing) -> Bool {
   made.origin == seen.origin
     and made.copiers.last() is some(last)
-    and last.person == who
-    and last.morning == morning
+    and is_link_to(last, who, morning, facing)
     and made.copiers == seen.copiers + [last]
+}
+
+spec fn is_link_to(link: Link, who: Int, morning: Int, facing: Facing) -> Bool {
+  link.person == who and link.morning == morning and link.facing == facing
 }
 
 // A sure memory is never forgotten, and a close teacher is never misread.
@@ -250,7 +254,8 @@ pub fn Round.new(take people: List<Performer>, morning: Size) -> Round {
 
     prove now <= cue.start
     spec now = cue.start
-    version = attempt(people, actions, Link { person: who, morning }, cue.source)
+    link = Link { person: who, morning, facing: people[who].facing }
+    version = attempt(people, actions, link, cue.source)
     actions[who] = Action { cue, version }
   }
 

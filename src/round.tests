@@ -6,7 +6,8 @@ fn recalls(take version: Version, strength: memory.Strength) -> Knowledge {
   :remembered(Memory { version, strength })
 }
 
-const old_mistake: Version = :wrong(Mistake { origin: Link { person: 9, morning: 1 } })
+const old_mistake: Version =
+  :wrong(Mistake { origin: Link { person: 9, morning: 1, facing: :north } })
 
 // Returns a line for each person, such as "copies 0 at 2".
 fn outcome(take people: List<Performer>) -> List<Text> {
@@ -82,7 +83,7 @@ test "a sure learner leads on the count" {
 test "a slip is passed on under its maker's name" {
   unlucky = Performer { ..at(4, 0, recalls(:right, 2)), luck: 0 }
   round = Round([unlucky, at(4, 1), at(4, 2)], 5)
-  links = List.filled_by(3, person => Link { person, morning: 5 })
+  links = List.filled_by(3, person => Link { person, morning: 5, facing: :north })
   expect round.actions[2]?.version == :wrong(Mistake { origin: links[0], copiers: copy links[1..] })
 }
 

@@ -54,7 +54,10 @@ test "a misreading isn't blamed on the model" {
 }
 
 test "a trail names each morning once" {
-  copiers: List<Link> = [Link { person: 4, morning: 5 }, Link { person: 5, morning: 5 }]
-  expect trail(Mistake { origin: Link { person: 3, morning: 2 }, copiers })
+  copiers: List<Link> = [
+    Link { person: 4, morning: 5, facing: :north },
+    Link { person: 5, morning: 5, facing: :north },
+  ]
+  expect trail(Mistake { origin: Link { person: 3, morning: 2, facing: :north }, copiers })
     == "Ada on morning 2 → Bo on morning 5 → Cleo"
 }

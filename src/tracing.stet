@@ -10,7 +10,7 @@ import ./ledger { Entry }
 import ./memory { Link }
 import ./page { Page }
 import ./palette
-import ./park { Park, was_facing }
+import ./park { Park, facings_are_true, has_mistake, has_true_facings, was_facing }
 import ./routine
 import ./scene { Figure, Scene, Thread }
 import ./story
@@ -29,6 +29,7 @@ pub fn describe(app: App, trace: Trace) -> Page {
   claim shows_models_in_front(result.scene, trace.entry())
   claim result.chart.person == trace.entry().origin.person
 
+  proof trace_has_true_facings(app, trace)
   entry = trace.entry()
   move = app.park.routine[entry.count]
   longest =
@@ -95,21 +96,44 @@ spec fn shows_models_in_front(scene: Scene, entry: Entry) -> Bool {
   }
 }
 
+// Each of a trace's histories is one that somebody really has, so its facings are true.
+proof fn trace_has_true_facings(app: App, trace: Trace) {
+  require app.mode == :tracing(trace)
+
+  spec entry = trace.entry()
+  claim every mistake in entry.copies { has_true_facings(app.park, mistake, entry.count) }
+
+  if app.last_morning is some(morning) {
+    prove every mistake in entry.copies {
+      every person in entry.carriers {
+        if has_mistake(app.park, morning, entry.count, person, mistake) {
+          has_true_facings(app.park, mistake, entry.count)
+        }
+      }
+    } by {
+      facings_are_true(app.park, morning, entry.count, person, mistake)
+    }
+  }
+}
+
 fn family_tree(app: App, entry: Entry) -> Scene {
+  proved require every mistake in entry.copies { has_true_facings(app.park, mistake, entry.count) }
   claim shows_spread(result, entry, app.park.formation.spots)
+  claim shows_how_they_faced(result, entry, app.park)
+  claim shows_models_in_front(result, entry)
 
   spots = app.park.formation.spots
-  facing = routine.facing_before(app.park.routine, entry.count)
+  usual_facing = routine.facing_before(app.park.routine, entry.count)
   wrong_move = app.park.routine[entry.count].mistaken()
   Scene {
     figures: List.filled_by(group.size, person => {
+      facing = entry.last_link(person)?.facing else usual_facing
       figure = Figure { person, spot: spots[person], facing, color: palette.faint }
       if not entry.carriers.has(person) { return figure }
-      figures.making(
-        Figure { ..figure, color: palette.mistake, is_mistaken: true },
-        wrong_move,
-        :holding,
-      )
+
+      // Even in a turn, the head shows whom they could see as the move began.
+      marked = Figure { ..figure, color: palette.mistake, is_mistaken: true }
+      Figure { ..figures.making(marked, wrong_move, :holding), facing }
     }),
     threads: entry.hops()
       .map(((from, to)) => Thread { from: spots[from], to: spots[to], color: palette.mistake }),

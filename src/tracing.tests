@@ -59,14 +59,14 @@ test "a trace tells the mistake's longest history, and replays the move that it'
   }
 }
 
-test "those who have a mistake are shown making it" {
+test "those who have a mistake are shown making it, from the way that they're shown facing" {
   var app = App(1)
   for _ in 0..4 { app.begin_morning() }
   for entry in app.mistakes() {
-    facing = routine.facing_before(app.park.routine, entry.count)
     for figure in family_tree(app, entry).figures.filter(figure => figure.is_mistaken) {
       wrong_move = app.park.routine[entry.count].mistaken()
-      expect figure == figures.making(Figure { ..figure, facing }, wrong_move, :holding)
+      expect figure
+        == Figure { ..figures.making(figure, wrong_move, :holding), facing: figure.facing }
     }
   }
 }
@@ -143,6 +143,19 @@ test "a maker who catches their own mistake back faces as they did when they cau
   _ = viewer.press(" \r")
   _ = viewer.open_trace(7, "Lena", 3)
   expect landmarks_faced(edit viewer)[named("Lena")] == "pond"
+}
+
+test "a step in a trace is taken from the way that someone is shown facing" {
+  var viewer = Viewer(9)
+  _ = viewer.press(" \r")
+  expect viewer.open_trace(8, "Bo", 1).contains("Move 8: Drift Right instead of Drift Left")
+
+  // Hana faces the pond and Bo the gate, so their right hands are on opposite sides.
+  (screen, spots) = (viewer.look(), viewer.app.park.formation.spots)
+  (hana, bo) = (named("Hana"), named("Bo"))
+  expect screen.facing_of(hana, spots[hana]) == :north
+    and screen.shift_of(hana, spots[hana]) == (2, 0)
+  expect screen.facing_of(bo, spots[bo]) == :south and screen.shift_of(bo, spots[bo]) == (-2, 0)
 }
 
 // Compares everyone in each trace with what really happened on `mornings`.
