@@ -15,6 +15,29 @@ test "a step is taken from the way that someone faces, and comes back" {
   expect making(facing_east(), :step(:left), :finished) == facing_east()
 }
 
+// How someone who faces the sunrise holds the move that has this title.
+fn holding(title: Str) -> Figure {
+  moves = Step.all.map(step => Move.step(step))
+    + Pose.all.map(pose => Move.pause(pose))
+    + Facing.all.map(facing => Move.turn(facing))
+  move = moves.first_where(move => move.title() == title) else panic("no move is called {title}")
+  making(facing_east(), move, :holding)
+}
+
+test "each title names the move that's drawn" {
+  expect holding("Wade Forward").shift == (2, 0) and holding("Ebb Backward").shift == (-2, 0)
+  expect holding("Drift Left").shift == (0, -1) and holding("Drift Right").shift == (0, 1)
+  expect holding("Lift the Sun").posture[0] == ` \o/ `
+  expect holding("Carry Two Buckets").posture[1] == "┬─#─┬"
+  expect holding("Hold the Moon").posture[0] == " (o) "
+  expect holding("Knead the Cloud").posture[1] == " (#) "
+  expect holding("Hail the Ferry").posture[0] == ` \o  `
+  expect holding("Pour the Tea").posture[0] == "  o/ "
+  expect ["pond", "sunrise", "gate", "pines"].map(
+    landmark => holding("Turn to the {landmark}").facing
+  ) == [Facing.north, :east, :south, :west]
+}
+
 test "a mistake can be told from the move, even without legs" {
   move = each(
     Step.all.map(step => Move.step(step))

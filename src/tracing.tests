@@ -204,3 +204,22 @@ test "in any trace, people face as they really did, with their last model in fro
 
   check_facings(edit viewer, mornings)
 }
+
+test "the caption names the mistake, and then the right move" {
+  var viewer = Viewer(9)
+  expect viewer.press(" \rm").lines()[1] == "Move 7: Lift the Sun instead of Carry Two Buckets"
+}
+
+test "each trace's caption agrees with the replay of its move, on what was due and what was done" {
+  var viewer = Viewer(each(2, 4, 9, 10))
+  _ = viewer.press(" \r")
+  for at, entry in viewer.app.mistakes() {
+    caption = "{viewer.press("m" + right.repeat(at)).lines()[1]}"
+    (number, due) = (entry.count + 1, viewer.app.park.routine[entry.count])
+    (done, replay) = (due.mistaken().title(), viewer.press("r"))
+    expect caption == "Move {number}: {done} instead of {due.title()}"
+    expect replay.lines()[1] == "Move {number} of 13: {due.title()}"
+    expect replay.contains("Mistake: {done}, from ")
+    _ = viewer.press("\r")
+  }
+}
