@@ -43,13 +43,14 @@ Over any number of mornings:
 On the page that's handed over to be painted:
 - During a morning, a figure stays as it was until its owner starts. If a learner is moving, their model was already moving a tick earlier. Only someone who waits is marked as waiting, and only someone who is wrong as mistaken.
 - Each sight line joins a learner to their model. The spots that are lit are exactly those that the chosen person could see as the move began.
+- After a morning, the viewer is told that everyone knows the whole routine by heart exactly when every learner is sure of every move and has it right.
 - The list of mistakes has every one that was made on the last morning or is remembered, just once and under its own origin, and no other.
 - A trace picks out whoever first made the mistake, and marks those who have it. It has a line wherever the mistake passed between two people on its way to them, and nowhere else.
 - In a trace, the maker and everyone on a line face as they really did when that move began, on the latest morning that the trace gives them. If they caught the mistake then, the person they caught it from is in front of them. Everyone else faces as the routine says.
 
 ## What's only tested
 - Painting a page, and choosing which page or which mistake to show. Tests read the cells of an 80 by 24 screen, to see who moves on each tick of a morning, which spots are lit, whom a trace picks out and joins, and which way their heads point. Others paint packed crowds at a range of sizes, to see that nobody is painted over and that every line shows.
-- The words, the colors, the chart, which pose or step a figure makes, which way the routine has people face in a trace, the preview between mornings, and the keys.
+- The rest of the words, the colors, the chart, which pose or step a figure makes, which way the routine has people face in a trace, the preview between mornings, and the keys.
 - How far off the line of sight a body still blocks it. That's compared with a ruler for every three spots on the lawn.
 - How distance slows a learner down, and how likely a slip is.
 - Inventing the routine, where the learners stand, and what they remember at first, apart from its having no mistakes.

@@ -8,7 +8,7 @@ import ./group
 import ./lawn { Facing }
 import ./page { Page }
 import ./palette
-import ./park { Park }
+import ./park { Park, has_learned_it_all }
 import ./scene { Figure, Scene }
 
 const arrows: [(Key, Facing); 4] = [(:up, :north), (:right, :east), (:down, :south), (:left, :west)]
@@ -26,6 +26,9 @@ pub fn handle_keys(edit app: App) {
 }
 
 pub fn describe(app: App) -> Page {
+  claim result.story.has("Everyone knows the whole routine by heart.")
+    == (app.last_morning is not none and has_learned_it_all(app.park))
+
   reaches = Facing.all.map(facing => "{facing.landmark} {reach(app.park, facing)}").join(", ")
   var keys: List<(Text, Text)> = [
     ("space", "begin"),

@@ -1,3 +1,7 @@
+import random
+import ./viewer { Screen, Viewer, down, left, right }
+import ./routine
+
 test "the preview shows who could follow whom, whatever the learners have come to know" {
   var app = App(each(1, 2))
   for _ in 0..each(0..4) { app.turn_preview() }
@@ -14,4 +18,65 @@ test "the preview shows who could follow whom, whatever the learners have come t
   expect scene.threads.map(thread => (thread.from, thread.to)) == lines
   for _ in 0..6 { app.begin_morning() }
   expect preview(app) == scene
+}
+
+test "a group that's sure of a mistake isn't said to know the routine by heart" {
+  var viewer = Viewer(27)
+  walks = "{left}{left}{down}{down}\t{down.repeat(4)}\t{right}{right}{down}{down}"
+  text = viewer.press(" \r".repeat(10) + walks + " \r".repeat(10))
+  expect text.contains("Everyone is sure of the whole routine, mistakes and all.")
+  expect not text.contains("by heart")
+}
+
+// Takes each teacher a few paces at random, and then skips through a morning.
+fn wander(edit app: App, edit rng: random.Rng) {
+  for _ in 0..group.teacher_count {
+    app.next_teacher()
+    for _ in 0..4 { app.move_teacher(Facing.all[rng.below(4)]) }
+  }
+
+  app.begin_morning()
+  app.go_back()
+}
+
+// How many of the chart's 156 cells have this mark.
+fn count_marks(screen: Screen, mark: Str) -> Int {
+  var total = 0
+  for learner in group.teacher_count..group.size {
+    for count in 0..routine.length {
+      if screen.chart_at(learner, count) == mark { total += 1 }
+    }
+  }
+
+  total
+}
+
+test "after each morning until the routine is learned, the words agree with the chart" {
+  set_time_limit(120s)
+  var viewer = Viewer(each(25, 28)), rng = random.new(1), stages = List<(Int, Int)>()
+  while stages.last() != (156, 0) {
+    expect stages.size < 100
+    wander(edit viewer.app, edit rng)
+    (text, screen) = (viewer.press(""), viewer.look())
+    (learned, habits) = (count_marks(screen, "▇"), count_marks(screen, "habit"))
+    stages.push((learned, habits))
+
+    expect text.contains("Everyone knows the whole routine by heart.") == (learned == 156)
+    expect text.contains("mistakes and all.") == (habits > 0 and learned + habits == 156)
+    expect text.contains("Some mistakes have become habits.") == (habits > 0)
+
+    morning = viewer.app.last_morning else panic("a morning has begun")
+    actions = morning.flat_map(round => round.actions)
+    waits = actions.count(action => action is none).with_noun("wait", "waits")
+    slips = actions
+      .count(action => action?.version is some(:wrong(_)))
+      .with_noun("wrong move", "wrong moves")
+    report = "That morning had {waits} and {slips}. The routine is {100 * learned / 156}% learned."
+    expect text.contains(report) == (learned + habits < 156)
+  }
+
+  expect viewer.app.mistakes().is_empty()
+
+  // The near misses all came up: one hazy move left, one wrong habit left, and one of each.
+  expect Set.of(stages).has_all(Set.of([(155, 0), (155, 1), (154, 1)]))
 }
