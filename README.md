@@ -50,7 +50,8 @@ On the page that's handed over to be painted:
 
 ## What's only tested
 - Painting a page, and choosing which page or which mistake to show. Tests read the cells of an 80 by 24 screen, to see who moves on each tick of a morning, which spots are lit, whom a trace picks out and joins, and which way their heads point. Others paint packed crowds at a range of sizes, to see that nobody is painted over and that every line shows.
-- The rest of the words, the colors, the chart, which pose or step a figure makes, which way the routine has people face in a trace, the preview between mornings, and the keys.
+- The rest of the words, the colors, the chart, which pose or step a figure makes, which way the routine has people face in a trace, and the preview between mornings.
+- That each key does what the screen says. Every printable key, the arrows, Tab, Enter and Escape are tried on each screen, and the speeds are timed.
 - How far off the line of sight a body still blocks it. That's compared with a ruler for every three spots on the lawn.
 - How distance slows a learner down, and how likely a slip is.
 - Inventing the routine, where the learners stand, and what they remember at first, apart from its having no mistakes.
