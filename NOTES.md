@@ -31,6 +31,7 @@ None.
 - A sure learner starts on the count and copies nobody, unless they're wrong and have a close teacher in view.
 - Someone who remembers a mistake, and then copies the same one from another origin, still remembers the first origin.
 - In a trace, the maker and everyone on a line face as they did when that move began, on the morning when they first made or caught the mistake, even if they no longer have it. If the trace's histories give someone several mornings, the latest counts. Everyone else faces as the routine says.
+- A trace's histories are those of what people remember, and of what they did on the last morning. So copying a mistake that they already remember counts as catching it only until the next morning.
 - In a trace of a wrong turn too, heads point as they did before turning. A step is drawn from the facing that's shown.
 - Four learners start with no memories. The other eight get hazy ones by chance, mostly of the turns, so in a rare park one of them has none either. Learners keep off the edges and never start three abreast, so a teacher can always be put close in front of any of them.
 - A teacher who is moved skips over taken spots, and stops at the edge.

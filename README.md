@@ -21,7 +21,7 @@ It looks best at 80 by 24 or larger. Nothing is saved.
 
 A head points the way that its owner faces, and the teachers wear white. Colors run from green through yellow to orange as people get later. A blue `?` is waiting, and a pink `!` is making a mistake. Dotted lines show who copies whom, and the chart shows what each learner remembers of each move.
 
-A trace shows each person in it facing as they did when the move began, on the morning when they made or caught the mistake. If it gives someone several mornings, the latest counts, so an older line can seem to come from behind them.
+A trace shows the maker, and everyone on its lines, facing as they did when the move began, on the morning when they made or caught the mistake. If it gives someone several mornings, the latest counts, so an older line can seem to come from behind them.
 
 To start, watch one morning, and see what happens when the group turns its back on the pond. Then send a teacher to the gate.
 

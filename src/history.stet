@@ -7,6 +7,7 @@ import ./round { Knowledge, Round }
 
 // `person` has this version of the move. If it's wrong, its history starts with someone who really
 // slipped, and goes from each model to someone who really copied them, until it ends with `person`.
+// Each link has the way that its person really faced.
 pub spec fn is_traced(version: Version, person: Int, past: [List<Round>], count: Int) -> Bool {
   :wrong(mistake) = version else return true
   slipped(mistake.origin, past, count)
