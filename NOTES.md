@@ -13,6 +13,9 @@ None.
 7. Two people never stand on the same spot, and the viewer moves only the experienced members, between mornings.
 8. Nobody is sure of a wrong move without having copied it wrong at least four times.
 9. In a trace, whoever copied the mistake is shown with the person they last caught it from in front of them.
+10. A move goes exactly as forecast (how people face, who waits, who copies whom, how late, and who is wrong) unless someone makes a new slip in it or in an earlier turn.
+11. A forecast changes no memory, no trace and no morning's luck.
+12. After `b`, no free spot for that teacher would help more.
 
 ## Other rules that a user would notice
 - The routine has 13 moves and goes once around, by quarter turns. A step goes out and comes back, so it doesn't change who sees whom.
@@ -37,6 +40,14 @@ None.
 - A teacher who is moved skips over taken spots, and stops at the edge.
 - Skipping, replaying or changing the speed never changes what's learned.
 - The preview between mornings shows a move that no learner remembers, whatever they really know.
+- A forecast counts as between mornings, so the teachers can be moved in it, and they stay where they were put.
+- A new slip is misreading a right model, or misremembering a right move. In a forecast, remembered mistakes are still made and copied, a close teacher still puts them right, and a missed or wrong turn carries into the moves after it.
+- A move is "known" only if its learner is sure of the right version. A right guess from a hazy memory is "helped", and so is a wrong habit that a teacher puts right.
+- A forecast opens on the first move in which anyone would wait or be wrong, or else on move 1. It stays on the same move while teachers are chosen and moved, and `,` and `.` wrap round.
+- A forecast draws everyone holding the move that they would make, with heads pointing as they would when it begins, even in a turn.
+- "Lost at a turn" names the learners who would begin the shown move facing otherwise than the routine says, in the chart's order.
+- If a teacher's own spot ties for the most helped moves, `b` leaves them there. Other ties go to the fewest wrong moves, then the row nearest the pond, then the column nearest the pines.
 - "Learned" is the share of the learners' moves that they're sure of and have right.
 - The words under the park get three rows, and end in "…" if they need more. A trace always names its maker.
+- At 80 by 24, every screen's keys fit on the bottom row, and the help shows whole.
 - The chart needs 69 columns and 21 rows, and its whole key needs 24 rows. Below 49 columns or 19 rows, the program asks for more room.
