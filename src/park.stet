@@ -5,7 +5,7 @@ import ./history
 import ./lawn { Facing }
 import ./learning
 import ./memory { Link, Memory, Mistake, Version }
-import ./round { Knowledge, Luck, Patience, Performer, Round }
+import ./round { Knowledge, Luck, Patience, Performer, Round, best_luck }
 import ./routine { Count, Move, Routine }
 
 // The last few in the group have never been before. The other learners have hazy memories.
@@ -271,21 +271,34 @@ spec fn facing_after(moves: [Move], rounds: [Round], moves_done: Int, person: In
   }
 }
 
-// No move comes up twice, so nothing that's learned in a morning is needed before the next.
+// How the next morning would go if nobody made a new slip.
+pub fn Park.forecast(self) -> Morning {
+  @morning_with(List.filled(routine.length, List.filled(group.size, best_luck)))
+}
+
 fn Park.perform(edit self) -> Morning {
   claim identical(self, Park { ..old self, rng: @rng })
   claim is_next_morning(old self, result)
 
+  lucks =
+    List.filled_by(routine.length, _ => List.filled_by(group.size, _ => Luck(@rng.below(100))))
+  @morning_with(lucks)
+}
+
+// No move comes up twice, so nothing that's learned in a morning is needed before the next. `lucks`
+// is by move, and then by person.
+fn Park.morning_with(self, lucks: [List<Luck>]) -> Morning {
+  claim is_next_morning(self, result)
+
   var rounds = List<Round>(), facings = List.filled(group.size, routine.opening_facing)
   for count in 0..routine.length {
     invariant rounds.size == count and facings.size == group.size
-    invariant is_next_morning(old self, rounds)
+    invariant is_next_morning(self, rounds)
     invariant every person in 0..group.size {
       facings[person] == facing_after(@routine, rounds, count, person)
     }
 
-    lucks = List.filled_by(group.size, _ => Luck(@rng.below(100)))
-    this_round = @round_for(count, facings, lucks)
+    this_round = @round_for(count, facings, lucks[count])
     facings = List.filled_by(group.size, person => {
       done = this_round.actions[person] else return facings[person]
       @move_made(count, done.version).facing_after(facings[person])

@@ -205,3 +205,63 @@ test "a patient viewer can teach everyone the whole routine, even after habits h
     park.coach(park.practice())
   }
 }
+
+// They did the move wrong, though what they went by was right.
+fn has_new_slip(this_round: Round) -> Bool {
+  for person, action in this_round.actions {
+    done = action else continue
+    went_by_a_mistake = match done.cue.source {
+      :model(model) => this_round.actions[model]?.version != :right
+      :heart | :habit | :guess => remembers_it_wrong(this_round.people[person])
+    }
+
+    if done.version is :wrong(_) and not went_by_a_mistake { return true }
+  }
+
+  false
+}
+
+// Practices a morning, and returns the moves that had to go as forecast.
+fn practice_as_forecast(edit park: Park) -> List<Round> {
+  expected = park.forecast()
+  expect not expected.any(this_round => has_new_slip(this_round))
+
+  var checked = List<Round>()
+  for count, real in park.practice() {
+    expect real.people.map(person => person.facing)
+      == expected[count].people.map(person => person.facing)
+    if not has_new_slip(real) {
+      expect real.actions == expected[count].actions
+      checked.push(real)
+    } else if park.routine[count] is :turn(_) {
+      break
+    }
+  }
+
+  checked
+}
+
+test "a move goes as forecast, unless someone slips in it or in an earlier turn" (
+  seed: Int,
+  plans: List<Plan>,
+) {
+  set_time_limit(120s)
+  var park = Park(seed)
+  for plan in plans.first_items(4) {
+    for (teacher, toward) in plan.walks { park.move_teacher(teacher, toward) }
+    _ = practice_as_forecast(edit park)
+  }
+}
+
+test "forecasts hold over a season with waits, copied mistakes and people who face the wrong way" {
+  var park = Park(9), rng = random.new(7), checked = List<Round>()
+  for morning in 0..30 {
+    if morning >= 10 { park.move_teacher(rng.below(3), Facing.all[rng.below(4)]) }
+    checked += practice_as_forecast(edit park)
+  }
+
+  actions = checked.flat_map(real => real.actions)
+  expect checked.size > 200 and actions.has(none)
+  expect actions.any(done => done?.cue.source is some(:model(_)) and done?.version != :right)
+  expect checked.any(real => real.people.any(person => person.facing != real.people[0].facing))
+}

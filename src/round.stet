@@ -7,6 +7,9 @@ import ./memory { Link, Memory, Mistake, Version }
 pub type Patience = Int where 1 <= it <= 20
 pub type Luck = Int where 0 <= it < 100
 
+// No risk is this high, so someone with this luck never slips.
+pub const best_luck: Luck = 99
+
 pub type Knowledge = by_heart | remembered(Memory) | nothing
 
 // Someone who is about to do the move.
@@ -15,7 +18,7 @@ pub data Performer {
   facing: Facing,
   knowledge: Knowledge,
   patience: Patience = 10,  // how long they hesitate over a hazy memory, with nobody in view
-  luck: Luck = 99,          // they slip if this is below the risk of what they try
+  luck: Luck = best_luck,   // they slip if this is below the risk of what they try
 }
 
 // What someone goes by. A `habit` is a sure memory, and a `guess` is a hazy one.

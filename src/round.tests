@@ -137,3 +137,8 @@ test "nobody could have followed someone sooner" (people: List<Performer>) {
     }
   }
 }
+
+test "with the best luck, nobody misreads the farthest model or forgets the faintest memory" {
+  expect outcome([at(0, 0, recalls(:right, 1)), Performer { ..at(8, 4), luck: best_luck }])
+    == ["guess at 10", "copies 0 at 39"]
+}
