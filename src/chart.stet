@@ -1,8 +1,9 @@
-// A chart of what each learner remembers of each move.
+// A chart of what each learner remembers of each move, or of how it would go for them.
 import extra/tui { Color, Frame, Style }
+import ./forecast { Outcome }
 import ./group { Person }
 import ./palette
-import ./park { Park }
+import ./park { Morning, Park }
 import ./playback { Playback }
 import ./round { Knowledge }
 import ./routine { Count, Move, Routine }
@@ -15,33 +16,43 @@ pub const width = grid_left + routine.length + 1
 // This is enough for every learner. The key goes below them, as far as there's room.
 pub const min_rows = grid_top + group.size - group.teacher_count
 
+// Each is by person, and then by move.
+pub type Grid = memories(List<List<Knowledge>>) | outcomes(List<List<Outcome>>)
+
 pub data Chart {
   moves: Routine,
-  knowledge: List<List<Knowledge>>,  // by person, and then by move
-  count: Count? = none,              // the move to highlight
-  person: Person? = none,            // the learner to highlight
+  grid: Grid,
+  count: Count? = none,    // the move to highlight
+  person: Person? = none,  // the learner to highlight
 }
 
 pub fn Chart.new(park: Park) -> Chart {
-  Chart {
-    moves: park.routine,
-    knowledge: List.filled_by(group.size, person => {
-      List.filled_by(routine.length, count => park.knowledge(person, count))
-    }),
-  }
+  Chart { moves: park.routine, grid: :memories(memories(park)) }
+}
+
+fn memories(park: Park) -> List<List<Knowledge>> {
+  List.filled_by(group.size, person => {
+    List.filled_by(routine.length, count => park.knowledge(person, count))
+  })
 }
 
 // The park has already learned from the whole morning, so the moves that are still to be shown are
 // put back as they were.
 pub fn during(park: Park, playback: Playback, person: Person?) -> Chart {
-  var chart = Chart { ..Chart(park), count: playback.count, person }
+  var knowledge = memories(park)
   for count in playback.count..routine.length {
     for who, performer in playback.morning[count].people {
-      chart.knowledge[who][count] = performer.knowledge
+      knowledge[who][count] = performer.knowledge
     }
   }
 
-  chart
+  Chart { moves: park.routine, grid: :memories(knowledge), count: playback.count, person }
+}
+
+pub fn of_forecast(moves: Routine, morning: Morning, count: Count) -> Chart {
+  outcomes =
+    List.filled_by(group.size, person => morning.map(round => forecast.outcome(round, person)))
+  Chart { moves, grid: :outcomes(outcomes), count }
 }
 
 pub fn Chart.draw(self, edit frame: Frame) {
@@ -49,7 +60,7 @@ pub fn Chart.draw(self, edit frame: Frame) {
     frame.put(0, row, " ".repeat(frame.columns), on_night(palette.ink))
   }
 
-  frame.put(1, 0, "What they remember", Style { ..on_night(palette.ink), bold: true })
+  frame.put(1, 0, @grid.title(), Style { ..on_night(palette.ink), bold: true })
   for count, move in @moves {
     frame.put(grid_left + count, 1, symbol(move), Style {
       ..on_night(palette.ink),
@@ -64,17 +75,41 @@ pub fn Chart.draw(self, edit frame: Frame) {
       reverse: @person == person,
     })
 
-    for count, knowledge in @knowledge[person] {
-      (glyph, style) = cell(knowledge)
+    for count in 0..routine.length {
+      (glyph, style) = match @grid {
+        :memories(knowledge) => cell(knowledge[person][count])
+        :outcomes(outcomes) => outcome_cell(outcomes[person][count])
+      }
+
       frame.put(grid_left + count, row, glyph, style)
     }
   }
 
-  key_row = min_rows + 1
+  match @grid {
+    :memories(_) => draw_memory_key(edit frame)
+    :outcomes(_) => draw_outcome_key(edit frame)
+  }
+}
+
+table Grid.title(self) -> Str {
+  :memories(_) => "What they remember"
+  :outcomes(_) => "If nobody slips"
+}
+
+const key_row = min_rows + 1
+
+fn draw_memory_key(edit frame: Frame) {
   frame.put(1, key_row, "▃ hazy", hazy)
   frame.put(10, key_row, "▇ sure", sure)
   frame.put(1, key_row + 1, "! wrong  ! habit", on_night(palette.mistake))
   frame.put(10, key_row + 1, "!", sure_but_wrong)
+}
+
+fn draw_outcome_key(edit frame: Frame) {
+  for at, outcome in Outcome.all {
+    (glyph, style) = outcome_cell(outcome)
+    frame.put(1 + 10 * (at % 2), key_row + at / 2, "{glyph} {outcome.name}", style)
+  }
 }
 
 fn on_night(color: Color) -> Style { Style { color, background: palette.night } }
@@ -96,6 +131,13 @@ fn cell(knowledge: Knowledge) -> (Str, Style) {
     :remembered(kept) if kept.is_sure() => ("▇", sure)
     :remembered(kept) => (bars[kept.strength - 1], hazy)
   }
+}
+
+table outcome_cell(outcome: Outcome) -> (Str, Style) {
+  :helped  => ("+", on_night(palette.ink))
+  :waiting => ("?", on_night(palette.Hesitation.waiting.color))
+  :wrong   => ("!", on_night(palette.mistake))
+  :known   => ("▇", sure)
 }
 
 table symbol(move: Move) -> Str {

@@ -15,14 +15,14 @@ test "a newcomer's row starts empty, and fills in" {
 
 test "the chart doesn't give away the rest of the morning" {
   var park = Park(1)
-  before = Chart(park)
+  before = memories(park)
   var playback = Playback(park.practice())
-  expect during(park, playback, none).knowledge == before.knowledge
+  expect during(park, playback, none).grid == :memories(before)
 
   playback.jump(2)
-  for person, row in during(park, playback, none).knowledge {
-    expect row[..2] == Chart(park).knowledge[person][..2]
-      and row[2..] == before.knowledge[person][2..]
+  :memories(rows) = during(park, playback, none).grid else panic("it's a chart of memories")
+  for person, row in rows {
+    expect row[..2] == memories(park)[person][..2] and row[2..] == before[person][2..]
   }
 }
 
@@ -32,4 +32,12 @@ test "a mistake is marked however sure it is, and stands out once it's a habit" 
   (glyph, style) = cell(:remembered(Memory { version: slip, strength }))
   expect glyph == "!" and style.color == palette.mistake and style.reverse == (strength >= 8)
   expect (cell(:remembered(Memory { version: :right, strength })).0 == "▇") == (strength >= 8)
+}
+
+test "a forecast's chart has a title, a mark for each move and a key" {
+  var park = Park(9)
+  for _ in 0..8 { _ = park.practice() }
+  rows = picture(of_forecast(park.routine, park.forecast(), 3)).lines().map(row => "{row.trim()}")
+  expect rows[0] == "If nobody slips" and rows[9] == "Hana ▇▇▇??!!!+▇▇+▇"
+  expect rows[15..] == ["+ helped  ? waiting", "! wrong   ▇ known"]
 }

@@ -90,8 +90,9 @@ test "the story, the sight lines and the chart keep time with the figures" {
     move = app.park.routine[playback.count]
     expect page.story == story.of_group(round, move, playback.tick)
     expect page.scene.threads == figures.sight_lines(round, playback.tick, move is :turn(_))
+    :memories(knowledge) = page.chart.grid else panic("it's a chart of memories")
     for person, performer in round.people {
-      expect page.chart.knowledge[person][playback.count] == performer.knowledge
+      expect knowledge[person][playback.count] == performer.knowledge
     }
 
     app.advance()
