@@ -1,4 +1,5 @@
 // What the viewer is looking at, and what they can do. This module knows nothing about the screen.
+import ./forecast { Forecast }
 import ./group { Person, Teacher }
 import ./lawn { Facing }
 import ./ledger { Entry }
@@ -11,7 +12,7 @@ pub data Trace { entries: List<Entry>, at: Size } where at < entries.size
 
 pub fn Trace.entry(self) -> read Entry { @entries[@at] }
 
-pub type Mode = arranging | watching(Playback) | tracing(Trace)
+pub type Mode = arranging | forecasting(Forecast) | watching(Playback) | tracing(Trace)
 
 pub type App {
   pub readonly seed: Int,
@@ -61,6 +62,14 @@ pub fn App.move_teacher(edit self, toward: Facing) {
 }
 
 pub fn App.turn_preview(edit self) { @preview = @preview.right() }
+
+pub fn App.open_forecast(edit self) { @mode = :forecasting(Forecast(@park)) }
+
+pub fn App.browse_forecast(edit self, step: Int) {
+  if edit @mode is :forecasting(shown) {
+    shown.count = (shown.count + step).floor_mod(routine.length)
+  }
+}
 
 // The whole morning is worked out at once, so skipping it or replaying it changes nothing.
 pub fn App.begin_morning(edit self) {

@@ -20,6 +20,7 @@ pub fn handle_keys(edit app: App) {
 
   if ui.is_pressed(:tab) { app.next_teacher() }
   if ui.is_pressed(:char('t')) { app.turn_preview() }
+  if ui.is_pressed(:char('f')) { app.open_forecast() }
   if ui.is_pressed(:char('r')) { app.replay() }
   if ui.is_pressed(:char('m')) { app.trace_mistakes() }
   if ui.is_pressed(:char(' ')) { app.begin_morning() }
@@ -31,10 +32,11 @@ pub fn describe(app: App) -> Page {
 
   reaches = Facing.all.map(facing => "{facing.landmark} {reach(app.park, facing)}").join(", ")
   var keys: List<(Text, Text)> = [
-    ("space", "begin"),
-    ("arrows", "move"),
-    ("tab", "teacher"),
+    ("space", "go"),
+    ("←↑↓→", "move"),
+    ("tab", "next"),
     ("t", "turn"),
+    ("f", "forecast"),
   ]
   if app.last_morning is not none { keys.push(("r", "replay")) }
   if not app.mistakes().is_empty() { keys.push(("m", "mistakes")) }

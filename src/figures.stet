@@ -58,6 +58,24 @@ pub fn during(round: Round, move: Move, person: Person, tick: Size) -> Figure {
   making(started, if started.is_mistaken { move.mistaken() } else { move }, phase)
 }
 
+// Shows `person` holding whatever they do in a round. Even in a turn, their head shows whom they
+// could see as it began.
+pub fn still(round: Round, move: Move, person: Person) -> Figure {
+  (performer, action) = (round.people[person], round.actions[person])
+  figure = Figure {
+    person,
+    spot: performer.spot,
+    facing: performer.facing,
+    color: palette.hesitation(action?.cue.start).color,
+    is_waiting: action is none,
+    is_mistaken: action?.version is some(:wrong(_)),
+  }
+
+  if figure.is_waiting { return figure }
+  made = if figure.is_mistaken { move.mistaken() } else { move }
+  Figure { ..making(figure, made, :holding), facing: performer.facing }
+}
+
 // A figure stays just as it was until its owner starts, and is then seen to move until the round is
 // over. Only someone who never starts is marked as waiting.
 pub spec fn shows(figure: Figure, round: Round, person: Int, tick: Int) -> Bool {

@@ -1,8 +1,19 @@
 // What the next morning would come to if nobody made a new slip.
 import ./group { Person }
-import ./park { Morning }
+import ./park { Morning, Park }
 import ./round { Round }
 import ./routine { Count }
+
+// It's worked out when it's opened, and not each time that the screen is drawn.
+pub data Forecast {
+  morning: Morning,
+  count: Count,  // the move that's shown
+}
+
+pub fn Forecast.new(park: Park) -> Forecast {
+  morning = park.forecast()
+  Forecast { count: first_trouble(morning) else 0, morning }
+}
 
 // What one move comes to for one learner.
 pub type Outcome = helped | waiting | wrong | known
@@ -38,6 +49,6 @@ pub fn totals(morning: Morning) -> Totals {
 }
 
 // The first move in which anyone waits or is wrong.
-pub fn first_trouble(morning: Morning) -> Count? {
+fn first_trouble(morning: Morning) -> Count? {
   Count.of(try morning.find_where(round => round.actions.any(action => action?.version != :right)))
 }

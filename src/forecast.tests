@@ -1,6 +1,5 @@
 import ./lawn { Spot }
 import ./memory { Link, Memory, Mistake, Version }
-import ./park { Park }
 import ./round { Knowledge, Performer }
 
 fn park_after(seed: Int, mornings: Size) -> Park {

@@ -9,6 +9,7 @@ const escape = "\x1b"
 
 // Each of these leads to a screen in park 9, with room to go either way in everything.
 const to_arranging = " \r\t{down}t"
+const to_forecasting = "{to_arranging}f."
 const to_playing = " \r {right}{right}{down}{down}"
 const to_paused = "{to_playing} "
 const to_tracing = " \rm{right}"
@@ -18,6 +19,7 @@ fn facts(viewer: Viewer) -> List<Text> {
   app = viewer.app
   screen: List<Text> = match app.mode {
     :arranging => ["between mornings"]
+    :forecasting(shown) => ["forecast", "move {shown.count + 1}"]
     :watching(playback) => [
       if playback.is_paused { "paused" } else { "playing" },
       "move {playback.count + 1}",
@@ -64,7 +66,7 @@ fn key_line(path: Str) -> Text {
 
 test "between mornings, each key does what the screen says" {
   expect key_line(to_arranging)
-    == "space begin  arrows move  tab teacher  t turn  r replay  m mistakes  q quit"
+    == "space go  ←↑↓→ move  tab next  t turn  f forecast  r replay  m mistakes  q quit"
 
   // Noor is at 4 2, and skips over the learners next to her.
   expect effects(to_arranging) == Map.of_pairs([
@@ -75,8 +77,23 @@ test "between mornings, each key does what the screen says" {
     (right, "Noor at 5 2"),
     (tab, "placing Otto"),
     ("t", "facing the gate"),
+    ("f", "forecast, move 4"),
     ("r", "playing, move 1"),
     ("m", "tracing, mistake 1"),
+    ("?", "help"),
+    ("q", "quit"),
+  ])
+}
+
+test "in a forecast, each key does what the screen says" {
+  expect key_line(to_forecasting) == "space begin  , . moves  f back  q quit"
+  expect effects(to_forecasting) == Map.of_pairs([
+    (" ", "playing, move 1, morning 2"),
+    (",", "move 4"),
+    (".", "move 6"),
+    ("f", "between mornings"),
+    (enter, "between mornings"),
+    (escape, "between mornings"),
     ("?", "help"),
     ("q", "quit"),
   ])
@@ -117,7 +134,7 @@ test "in a trace, each key does what the screen says" {
 }
 
 test "while the help is open, keys only close it or quit" {
-  expect effects(each(to_arranging, to_playing, to_tracing) + "?") == Map.of_pairs([
+  expect effects(each(to_arranging, to_forecasting, to_playing, to_tracing) + "?") == Map.of_pairs([
     ("?", "no help"),
     (" ", "no help"),
     (enter, "no help"),
@@ -145,7 +162,7 @@ test "the help gives each key its job" {
 }
 
 test "replay and mistakes aren't offered before the first morning" {
-  expect key_line("") == "space begin  arrows move  tab teacher  t turn  q quit"
+  expect key_line("") == "space go  ←↑↓→ move  tab next  t turn  f forecast  q quit"
 }
 
 test "the preview, the teachers and the mistakes each go around in a ring" {

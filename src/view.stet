@@ -2,6 +2,7 @@
 import extra/term_ui as ui
 import ./app { App }
 import ./arranging
+import ./forecasting
 import ./help
 import ./tracing
 import ./watching
@@ -10,6 +11,7 @@ import ./watching
 pub fn show(edit app: App) {
   match app.mode {
     :arranging => arranging.handle_keys(edit app)
+    :forecasting(_) => forecasting.handle_keys(edit app)
     :watching(_) => watching.handle_keys(edit app)
     :tracing(_) => tracing.handle_keys(edit app)
   }
@@ -18,6 +20,7 @@ pub fn show(edit app: App) {
   if ui.is_pressed(:char('q')) { ui.quit() }
   page = match app.mode {
     :arranging => arranging.describe(app)
+    :forecasting(shown) => forecasting.describe(app, shown)
     :watching(playback) => watching.describe(app, playback)
     :tracing(trace) => tracing.describe(app, trace)
   }

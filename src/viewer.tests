@@ -118,6 +118,11 @@ pub fn Screen.chart_at(self, learner: Person, count: Count) -> Text {
   if cell.glyph != '!' { "{cell.glyph}" } else if cell.style.reverse { "habit" } else { "wrong" }
 }
 
+// The moves whose symbols stand out at the top of the chart.
+pub fn Screen.highlighted_moves(self) -> List<Int> {
+  List.filled_by(routine.length, count => count).filter(count => @rows[3][66 + count].style.reverse)
+}
+
 // The column and row of each cell that's part of a dotted line.
 pub fn Screen.dots(self) -> List<(Int, Int)> {
   var dots = List<(Int, Int)>()

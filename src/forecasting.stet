@@ -1,0 +1,57 @@
+// The screen that shows how the next morning would go if nobody slipped.
+import extra/term_ui as ui
+import ./app { App }
+import ./chart
+import ./figures
+import ./forecast { Forecast }
+import ./group
+import ./lawn { Facing }
+import ./page { Page }
+import ./round { Round }
+import ./routine
+import ./scene { Scene }
+import ./story
+
+pub fn handle_keys(edit app: App) {
+  if ui.is_pressed(:char(',')) { app.browse_forecast(-1) }
+  if ui.is_pressed(:char('.')) { app.browse_forecast(1) }
+  if ui.is_pressed(:char(' ')) { app.begin_morning() }
+  if ui.is_pressed(:char('f')) or ui.is_pressed(:enter) or ui.is_pressed(:escape) { app.go_back() }
+}
+
+pub fn describe(app: App, shown: Forecast) -> Page {
+  round = shown.morning[shown.count]
+  move = app.park.routine[shown.count]
+  totals = forecast.totals(shown.morning)
+  var sentences: List<Text> = [
+    "If nobody slips: {totals.helped} helped, {totals.waiting} waiting, {totals.wrong} wrong, "
+      + "{totals.known} known.",
+  ]
+
+  lost = facing_otherwise(round, routine.facing_before(app.park.routine, shown.count))
+  if not lost.is_empty() { sentences.push("Lost at a turn: {story.list_names(lost)}") }
+
+  Page {
+    heading: "Forecast of morning {round.morning}",
+    caption: "Placing {group.name(app.teacher)}. "
+      + "Move {shown.count + 1} of {routine.length}: {move.title()}",
+    scene: Scene {
+      figures: List.filled_by(group.size, person => figures.still(round, move, person)),
+      threads: figures.sight_lines(round, Size.largest()),
+      selected: app.teacher,
+    },
+    chart: chart.of_forecast(app.park.routine, shown.morning, shown.count),
+    story: sentences,
+    keys: [("space", "begin"), (", .", "moves"), ("f", "back")],
+  }
+}
+
+// The learners who begin a round facing any other way than this.
+fn facing_otherwise(round: Round, facing: Facing) -> List<Size> {
+  var found = List<Size>()
+  for learner in group.teacher_count..group.size {
+    if round.people[learner].facing != facing { found.push(learner) }
+  }
+
+  found
+}
