@@ -14,6 +14,11 @@ pub fn Trace.entry(self) -> read Entry { @entries[@at] }
 
 pub type Mode = arranging | forecasting(Forecast) | watching(Playback) | tracing(Trace)
 
+// A forecast follows the teachers at once, and stays on the same move.
+fn Mode.refresh(edit self, park: Park) {
+  if edit self is :forecasting(shown) { shown = Forecast { ..Forecast(park), count: shown.count } }
+}
+
 pub type App {
   pub readonly seed: Int,
   pub readonly park: Park,
@@ -42,7 +47,7 @@ pub type App {
   }
 
   claim every method {
-    old @mode is :arranging or @park.formation == old @park.formation
+    old @mode is :arranging | :forecasting(_) or @park.formation == old @park.formation
   }
 
   // Skipping, replaying or anything else that the viewer does teaches nobody anything.
@@ -53,12 +58,14 @@ pub fn App.new(seed: Int) -> App { App { seed, park: Park(seed) } }
 pub fn App.next_teacher(edit self) { @teacher = (@teacher + 1) % group.teacher_count }
 
 pub fn App.move_teacher(edit self, toward: Facing) {
-  claim if old @mode is not :arranging { @park.formation == old @park.formation }
+  claim if old @mode is :watching(_) | :tracing(_) { @park.formation == old @park.formation }
   claim every other in 0..group.size {
     other == old @teacher or @park.formation.spots[other] == (old @park).formation.spots[other]
   }
 
-  if @mode is :arranging { @park.move_teacher(@teacher, toward) }
+  if @mode is not :arranging | :forecasting(_) { return }
+  @park.move_teacher(@teacher, toward)
+  @mode.refresh(@park)
 }
 
 pub fn App.turn_preview(edit self) { @preview = @preview.right() }

@@ -13,12 +13,16 @@ import ./scene { Figure, Scene }
 
 const arrows: [(Key, Facing); 4] = [(:up, :north), (:right, :east), (:down, :south), (:left, :west)]
 
-pub fn handle_keys(edit app: App) {
+pub fn handle_placing_keys(edit app: App) {
   for (key, toward) in arrows {
     if ui.is_pressed(key) { app.move_teacher(toward) }
   }
 
   if ui.is_pressed(:tab) { app.next_teacher() }
+}
+
+pub fn handle_keys(edit app: App) {
+  handle_placing_keys(edit app)
   if ui.is_pressed(:char('t')) { app.turn_preview() }
   if ui.is_pressed(:char('f')) { app.open_forecast() }
   if ui.is_pressed(:char('r')) { app.replay() }

@@ -1,6 +1,7 @@
 // The screen that shows how the next morning would go if nobody slipped.
 import extra/term_ui as ui
 import ./app { App }
+import ./arranging
 import ./chart
 import ./figures
 import ./forecast { Forecast }
@@ -13,6 +14,7 @@ import ./scene { Scene }
 import ./story
 
 pub fn handle_keys(edit app: App) {
+  arranging.handle_placing_keys(edit app)
   if ui.is_pressed(:char(',')) { app.browse_forecast(-1) }
   if ui.is_pressed(:char('.')) { app.browse_forecast(1) }
   if ui.is_pressed(:char(' ')) { app.begin_morning() }
@@ -42,7 +44,13 @@ pub fn describe(app: App, shown: Forecast) -> Page {
     },
     chart: chart.of_forecast(app.park.routine, shown.morning, shown.count),
     story: sentences,
-    keys: [("space", "begin"), (", .", "moves"), ("f", "back")],
+    keys: [
+      ("space", "begin"),
+      ("arrows", "move"),
+      ("tab", "teacher"),
+      (", .", "moves"),
+      ("f", "back"),
+    ],
   }
 }
 

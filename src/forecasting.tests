@@ -1,7 +1,7 @@
 import ./lawn { Spot }
 import ./playback { Playback }
 import ./scene { Figure }
-import ./viewer { Viewer, down, named, right }
+import ./viewer { Viewer, chest, down, named, right }
 import ./watching
 
 // Skips through some mornings, and then opens the forecast.
@@ -33,6 +33,18 @@ fn Viewer.waiting(edit self) -> Text {
     .join(", ")
 }
 
+// The teachers who have a » beside their heads, wherever a step has taken them.
+fn Viewer.picked_out(edit self) -> Text {
+  (screen, lines) = (@look(), @press("").lines().map(line => line.char_list()))
+  ["Mei", "Noor", "Otto"]
+    .filter(name => {
+      (column, row) = chest(@spot_of(name))
+      (across, below) = screen.shift_of(named(name), @spot_of(name))
+      lines[row + below - 1][column + across - 2] == '»'
+    })
+    .join(", ")
+}
+
 test "a forecast opens on the first trouble, and says who is stuck" {
   var viewer = forecast_after(9, 8)
   screen = viewer.press("")
@@ -47,6 +59,18 @@ test "a forecast opens on the first trouble, and says who is stuck" {
     == [:east, :north, :east, :east]
   expect viewer.caption(",".repeat(7)).contains("Move 13 of 13")
   expect viewer.caption(".").contains("Move 1 of 13")
+}
+
+test "the forecast follows a teacher at once, and they stay where they were put" {
+  var viewer = forecast_after(9, 8)
+  expect viewer.picked_out() == "Mei"
+  expect viewer.words("\t\t{right}")[0]
+    == "If nobody slips: 7 helped, 41 waiting, 12 wrong, 96 known."
+  expect viewer.spot_of("Otto").x == 7
+  expect viewer.words(right)[0] == "If nobody slips: 18 helped, 29 waiting, 13 wrong, 96 known."
+  expect viewer.caption() == "Placing Otto. Move 4 of 13: Ebb Backward"
+  expect viewer.picked_out() == "Otto"
+  expect viewer.press("\x1b").starts_with("Before morning 9 ") and viewer.spot_of("Otto").x == 8
 }
 
 test "a real slip can spoil a forecast, but a forecast changes nothing" {

@@ -154,9 +154,26 @@ test "the morning waits while the help is open" {
   expect viewer.session.has_quit()
 }
 
-const all_keys: List<Text> = [" ", "\r", "\t", "t", "m", "r", "+", "-", "?", up, down, left, right]
+const all_keys: List<Text> = [
+  " ",
+  "\r",
+  "\t",
+  "t",
+  "m",
+  "r",
+  "+",
+  "-",
+  "?",
+  "f",
+  ",",
+  ".",
+  up,
+  down,
+  left,
+  right,
+]
 
-type KeyChoice = Int where 0 <= it < 13
+type KeyChoice = Int where 0 <= it < 16
 type Extent = Int where 0 <= it <= 110
 type Gesture = press(KeyChoice) | wait | resize(Extent, Extent)
 
@@ -174,8 +191,9 @@ test "whatever the viewer does, only teachers move, and only between mornings" (
       :resize(columns, rows) => viewer.session.resize((columns, rows / 3))
     }
 
-    fixed_from = if before.mode is :arranging { group.teacher_count } else { 0 }
+    fixed_from = if before.mode is :arranging | :forecasting(_) { group.teacher_count } else { 0 }
     expect viewer.app.park.formation.spots[fixed_from..]
       == before.park.formation.spots[fixed_from..]
+    if viewer.app.mode is :forecasting(shown) { expect shown.morning == viewer.app.park.forecast() }
   }
 }
