@@ -1,5 +1,7 @@
-// What the next morning would come to if nobody made a new slip.
-import ./group { Person }
+// What the next morning would come to if nobody made a new slip, and where a teacher would help
+// the most.
+import ./group { Person, Teacher }
+import ./lawn { Spot }
 import ./park { Morning, Park }
 import ./round { Round }
 import ./routine { Count }
@@ -51,4 +53,32 @@ pub fn totals(morning: Morning) -> Totals {
 // The first move in which anyone waits or is wrong.
 fn first_trouble(morning: Morning) -> Count? {
   Count.of(try morning.find_where(round => round.actions.any(action => action?.version != :right)))
+}
+
+// A spot for a teacher, and what the morning would come to with them on it.
+pub data Placing { spot: Spot, totals: Totals }
+
+fn Placing.new(park: Park, teacher: Teacher, spot: Spot) -> Placing {
+  var moved = copy park
+  moved.place_teacher(teacher, spot)
+  Placing { spot, totals: totals(moved.forecast()) }
+}
+
+// Of a teacher's own spot and the free ones, the one that gives the most helped moves. Their own
+// wins a tie. Other ties go to the fewest wrong moves, and then to the first that's tried.
+pub fn best_placing(park: Park, teacher: Teacher) -> Placing {
+  own = park.formation.spots[teacher]
+  var best = Placing(park, teacher, own)
+  for spot in lawn.all_spots() {
+    if park.formation.spots.has(spot) { continue }
+
+    tried = Placing(park, teacher, spot)
+    wins_a_tie = best.spot != own and tried.totals.wrong < best.totals.wrong
+    if tried.totals.helped > best.totals.helped
+        or (tried.totals.helped == best.totals.helped and wins_a_tie) {
+      best = tried
+    }
+  }
+
+  best
 }

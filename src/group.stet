@@ -66,3 +66,10 @@ pub fn Formation.move_teacher(edit self, teacher: Teacher, toward: Facing) {
   while @spots.has(spot) { spot = spot.next(toward) else return }
   @spots[teacher] = spot
 }
+
+// Takes a teacher straight to a spot that nobody else has.
+pub fn Formation.place_teacher(edit self, teacher: Teacher, spot: Spot) {
+  require @spots[teacher] == spot or not @spots.has(spot)
+
+  @spots[teacher] = spot
+}

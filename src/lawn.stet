@@ -9,6 +9,7 @@ pub type Row = Int where 0 <= it < rows
 // Column 0 is beside the pines, and row 0 is beside the pond.
 pub data Spot { x: Column, y: Row }
 
+// They go row by row from the pond, and along each row from the pines.
 pub fn all_spots() -> List<Spot> {
   claim every spot: Spot { result.has(spot) }
 

@@ -2,7 +2,7 @@
 import random { Rng }
 import ./group { Formation, Person, Teacher }
 import ./history
-import ./lawn { Facing }
+import ./lawn { Facing, Spot }
 import ./learning
 import ./memory { Link, Memory, Mistake, Version }
 import ./round { Knowledge, Luck, Patience, Performer, Round, best_luck }
@@ -173,6 +173,10 @@ pub fn Park.move_made(self, count: Count, version: Version) -> Move {
 
 pub fn Park.move_teacher(edit self, teacher: Teacher, toward: Facing) {
   @formation.move_teacher(teacher, toward)
+}
+
+pub fn Park.place_teacher(edit self, teacher: Teacher, spot: Spot) {
+  @formation.place_teacher(teacher, spot)
 }
 
 // How a move would spread if everyone faced this way, and no learner remembered it.
