@@ -15,8 +15,10 @@ pub fn Trace.entry(self) -> read Entry { @entries[@at] }
 pub type Mode = arranging | forecasting(Forecast) | watching(Playback) | tracing(Trace)
 
 // A forecast follows the teachers at once, and stays on the same move.
-fn Mode.refresh(edit self, park: Park) {
-  if edit self is :forecasting(shown) { shown = Forecast { ..Forecast(park), count: shown.count } }
+fn Mode.refresh(edit self, park: Park, teacher: Teacher) {
+  if edit self is :forecasting(shown) {
+    shown = Forecast { ..Forecast(park, teacher), count: shown.count }
+  }
 }
 
 pub type App {
@@ -55,7 +57,10 @@ pub type App {
 
 pub fn App.new(seed: Int) -> App { App { seed, park: Park(seed) } }
 
-pub fn App.next_teacher(edit self) { @teacher = (@teacher + 1) % group.teacher_count }
+pub fn App.next_teacher(edit self) {
+  @teacher = (@teacher + 1) % group.teacher_count
+  @mode.refresh(@park, @teacher)
+}
 
 pub fn App.move_teacher(edit self, toward: Facing) {
   claim if old @mode is :watching(_) | :tracing(_) { @park.formation == old @park.formation }
@@ -65,17 +70,23 @@ pub fn App.move_teacher(edit self, toward: Facing) {
 
   if @mode is not :arranging | :forecasting(_) { return }
   @park.move_teacher(@teacher, toward)
-  @mode.refresh(@park)
+  @mode.refresh(@park, @teacher)
 }
 
 pub fn App.turn_preview(edit self) { @preview = @preview.right() }
 
-pub fn App.open_forecast(edit self) { @mode = :forecasting(Forecast(@park)) }
+pub fn App.open_forecast(edit self) { @mode = :forecasting(Forecast(@park, @teacher)) }
 
 pub fn App.browse_forecast(edit self, step: Int) {
   if edit @mode is :forecasting(shown) {
     shown.count = (shown.count + step).floor_mod(routine.length)
   }
+}
+
+pub fn App.take_best_spot(edit self) {
+  :forecasting(shown) = @mode else return
+  @park.place_teacher(@teacher, shown.best.spot)
+  @mode.refresh(@park, @teacher)
 }
 
 // The whole morning is worked out at once, so skipping it or replaying it changes nothing.

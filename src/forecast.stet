@@ -6,15 +6,17 @@ import ./park { Morning, Park }
 import ./round { Round }
 import ./routine { Count }
 
-// It's worked out when it's opened, and not each time that the screen is drawn.
+// It takes a morning for each free spot to work out, so it's kept until a teacher is chosen or
+// moved.
 pub data Forecast {
   morning: Morning,
-  count: Count,  // the move that's shown
+  best: Placing,  // for the chosen teacher
+  count: Count,   // the move that's shown
 }
 
-pub fn Forecast.new(park: Park) -> Forecast {
+pub fn Forecast.new(park: Park, teacher: Teacher) -> Forecast {
   morning = park.forecast()
-  Forecast { count: first_trouble(morning) else 0, morning }
+  Forecast { count: first_trouble(morning) else 0, morning, best: best_placing(park, teacher) }
 }
 
 // What one move comes to for one learner.
@@ -66,7 +68,7 @@ fn Placing.new(park: Park, teacher: Teacher, spot: Spot) -> Placing {
 
 // Of a teacher's own spot and the free ones, the one that gives the most helped moves. Their own
 // wins a tie. Other ties go to the fewest wrong moves, and then to the first that's tried.
-pub fn best_placing(park: Park, teacher: Teacher) -> Placing {
+fn best_placing(park: Park, teacher: Teacher) -> Placing {
   own = park.formation.spots[teacher]
   var best = Placing(park, teacher, own)
   for spot in lawn.all_spots() {

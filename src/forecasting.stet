@@ -15,6 +15,7 @@ import ./story
 
 pub fn handle_keys(edit app: App) {
   arranging.handle_placing_keys(edit app)
+  if ui.is_pressed(:char('b')) { app.take_best_spot() }
   if ui.is_pressed(:char(',')) { app.browse_forecast(-1) }
   if ui.is_pressed(:char('.')) { app.browse_forecast(1) }
   if ui.is_pressed(:char(' ')) { app.begin_morning() }
@@ -22,12 +23,18 @@ pub fn handle_keys(edit app: App) {
 }
 
 pub fn describe(app: App, shown: Forecast) -> Page {
+  name = group.name(app.teacher)
   round = shown.morning[shown.count]
   move = app.park.routine[shown.count]
   totals = forecast.totals(shown.morning)
   var sentences: List<Text> = [
     "If nobody slips: {totals.helped} helped, {totals.waiting} waiting, {totals.wrong} wrong, "
       + "{totals.known} known.",
+    if shown.best.totals.helped > totals.helped {
+      "With {name} on the best spot: {shown.best.totals.helped} helped."
+    } else {
+      "{name} is on a best spot."
+    },
   ]
 
   lost = facing_otherwise(round, routine.facing_before(app.park.routine, shown.count))
@@ -35,8 +42,7 @@ pub fn describe(app: App, shown: Forecast) -> Page {
 
   Page {
     heading: "Forecast of morning {round.morning}",
-    caption: "Placing {group.name(app.teacher)}. "
-      + "Move {shown.count + 1} of {routine.length}: {move.title()}",
+    caption: "Placing {name}. Move {shown.count + 1} of {routine.length}: {move.title()}",
     scene: Scene {
       figures: List.filled_by(group.size, person => figures.still(round, move, person)),
       threads: figures.sight_lines(round, Size.largest()),
@@ -48,6 +54,7 @@ pub fn describe(app: App, shown: Forecast) -> Page {
       ("space", "begin"),
       ("arrows", "move"),
       ("tab", "teacher"),
+      ("b", "best spot"),
       (", .", "moves"),
       ("f", "back"),
     ],

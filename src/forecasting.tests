@@ -1,7 +1,7 @@
 import ./lawn { Spot }
 import ./playback { Playback }
 import ./scene { Figure }
-import ./viewer { Viewer, chest, down, named, right }
+import ./viewer { Viewer, chest, down, left, named, right }
 import ./watching
 
 // Skips through some mornings, and then opens the forecast.
@@ -19,6 +19,9 @@ fn Viewer.words(edit self, keys: Str = "") -> List<Text> {
 fn Viewer.caption(edit self, keys: Str = "") -> Text { @press(keys).lines()[1] }
 
 fn Viewer.spot_of(self, name: Str) -> Spot { @app.park.formation.spots[named(name)] }
+
+// Their column and row, counted from 1.
+fn Viewer.place_of(self, name: Str) -> (Int, Int) { (@spot_of(name).x + 1, @spot_of(name).y + 1) }
 
 fn Viewer.facing_of(edit self, name: Str) -> Facing {
   @look().facing_of(named(name), @spot_of(name))
@@ -45,16 +48,31 @@ fn Viewer.picked_out(edit self) -> Text {
     .join(", ")
 }
 
+fn Viewer.shown(self) -> Forecast {
+  :forecasting(shown) = @app.mode else panic("the forecast isn't open")
+  shown
+}
+
+// Whoever is at the other end of the dotted line that leads to this learner.
+fn Viewer.model_of(self, name: Str) -> Text {
+  line = describe(@app, @shown()).scene.threads.first_where(thread => thread.to == @spot_of(name))
+    else panic("{name} copies nobody")
+  group.name(@app.park.formation.spots.find(line.from) else panic("a line starts at someone"))
+}
+
 test "a forecast opens on the first trouble, and says who is stuck" {
   var viewer = forecast_after(9, 8)
   screen = viewer.press("")
   expect screen.starts_with("Forecast of morning 9 ") and screen.contains("Hana ▇▇▇??!!!+▇▇+▇")
   expect viewer.caption() == "Placing Mei. Move 4 of 13: Ebb Backward"
   expect viewer.waiting() == "Finn, Hana, Ivo, Kit"
-  expect viewer.words() == ["If nobody slips: 2 helped, 46 waiting, 12 wrong, 96 known."]
+  expect viewer.words() == [
+    "If nobody slips: 2 helped, 46 waiting, 12 wrong, 96 known.",
+    "With Mei on the best spot: 23 helped.",
+  ]
 
   expect viewer.caption("...").contains("Move 7 of 13")
-  expect viewer.words()[1..] == ["Lost at a turn: Finn, Hana, Ivo, Kit"]
+  expect viewer.words()[2..] == ["Lost at a turn: Finn, Hana, Ivo, Kit"]
   expect ["Finn", "Hana", "Ivo", "Kit"].map(name => viewer.facing_of(name))
     == [:east, :north, :east, :east]
   expect viewer.caption(",".repeat(7)).contains("Move 13 of 13")
@@ -66,11 +84,59 @@ test "the forecast follows a teacher at once, and they stay where they were put"
   expect viewer.picked_out() == "Mei"
   expect viewer.words("\t\t{right}")[0]
     == "If nobody slips: 7 helped, 41 waiting, 12 wrong, 96 known."
-  expect viewer.spot_of("Otto").x == 7
+  expect viewer.place_of("Otto") == (8, 1)
   expect viewer.words(right)[0] == "If nobody slips: 18 helped, 29 waiting, 13 wrong, 96 known."
   expect viewer.caption() == "Placing Otto. Move 4 of 13: Ebb Backward"
   expect viewer.picked_out() == "Otto"
-  expect viewer.press("\x1b").starts_with("Before morning 9 ") and viewer.spot_of("Otto").x == 8
+  expect viewer.press("\x1b").starts_with("Before morning 9 ") and viewer.place_of("Otto") == (9, 1)
+}
+
+test "b puts the teacher on the best spot, and the same move still shows" {
+  var viewer = forecast_after(9, 8)
+  expect viewer.words("b")
+    == ["If nobody slips: 23 helped, 26 waiting, 11 wrong, 96 known.", "Mei is on a best spot."]
+  expect viewer.place_of("Mei") == (9, 4) and viewer.caption().contains("Move 4 of 13")
+  expect ["Ivo", "Kit", "Finn", "Hana"].map(name => viewer.model_of(name))
+    == ["Mei", "Mei", "Ivo", "Ivo"]
+}
+
+test "b leaves a teacher whose spot ties, and a morning with no slips goes as forecast" {
+  var viewer = forecast_after(9, 8)
+  expect viewer.words("b\t")[1] == "With Noor on the best spot: 38 helped."
+  expect viewer.words("b")[0].contains(" 38 helped") and viewer.place_of("Noor") == (5, 5)
+  words = viewer.words(right + right)
+  expect words[0].contains(" 38 helped") and words[1] == "Noor is on a best spot."
+  expect viewer.words("b") == words and viewer.place_of("Noor") == (7, 5)
+  expect viewer.words("{left}{left}\tb")[0]
+    == "If nobody slips: 46 helped, 10 waiting, 4 wrong, 96 known."
+  expect viewer.place_of("Otto") == (1, 5)
+
+  expected = viewer.shown().morning
+  expect viewer.press(" ").starts_with("Morning 9 ")
+  for count, real in viewer.app.last_morning else panic("a morning has begun") {
+    expect real.actions == expected[count].actions
+    expect real.people.map(person => person.facing)
+      == expected[count].people.map(person => person.facing)
+  }
+
+  screen = viewer.wait(60s)
+  expect screen.starts_with("Before morning 10 ")
+  expect screen.contains("That morning had 10 waits and 4 wrong moves. The routine is 62% learned.")
+}
+
+test "b breaks a tie by the wrong moves, and then by the row" {
+  (seed, mornings, totals) = each((15, 6, " 24 helped"), (5, 0, " 130 helped"))
+  var viewer = forecast_after(seed, mornings)
+  expect viewer.words("b")[0].contains(totals) and viewer.place_of("Mei") == (9, 4)
+}
+
+test "the best spots teach park 2 the whole routine in eight mornings" {
+  var viewer = Viewer(2)
+  expect viewer.press("fb\tb\tb\t \r".repeat(8))
+    .contains("Everyone knows the whole routine by heart.")
+  expect viewer.caption("f").starts_with("Placing Mei. Move 1 of 13")
+  expect viewer.words()
+    == ["If nobody slips: 0 helped, 0 waiting, 0 wrong, 156 known.", "Mei is on a best spot."]
 }
 
 test "a real slip can spoil a forecast, but a forecast changes nothing" {
@@ -99,7 +165,7 @@ test "each move is drawn as a morning would show it, with heads as they were whe
   var viewer = forecast_after(each(1, 9), 8)
   for _ in 0..routine.length {
     _ = viewer.press(".")
-    :forecasting(shown) = copy viewer.app.mode else panic("the forecast is open")
+    shown = viewer.shown()
     (screen, page) = (viewer.look(), describe(viewer.app, shown))
     var playback = Playback(shown.morning)
     playback.is_paused = true

@@ -87,7 +87,7 @@ test "between mornings, each key does what the screen says" {
 
 test "in a forecast, each key does what the screen says" {
   expect key_line(to_forecasting)
-    == "space begin  arrows move  tab teacher  , . moves  f back  q quit"
+    == "space begin  arrows move  tab teacher  b best spot  , . moves  f back  q quit"
   expect effects(to_forecasting) == Map.of_pairs([
     (" ", "playing, move 1, morning 2"),
     (up, "Noor at 4 0"),
@@ -95,6 +95,7 @@ test "in a forecast, each key does what the screen says" {
     (left, "Noor at 1 2"),
     (right, "Noor at 5 2"),
     (tab, "placing Otto"),
+    ("b", "Noor at 3 4"),
     (",", "move 4"),
     (".", "move 6"),
     ("f", "between mornings"),

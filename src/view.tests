@@ -1,3 +1,4 @@
+import ./forecast { Forecast }
 import ./group
 import ./lawn { Spot }
 import ./viewer { Viewer, down, left, named, right, up }
@@ -165,6 +166,7 @@ const all_keys: List<Text> = [
   "-",
   "?",
   "f",
+  "b",
   ",",
   ".",
   up,
@@ -173,7 +175,7 @@ const all_keys: List<Text> = [
   right,
 ]
 
-type KeyChoice = Int where 0 <= it < 16
+type KeyChoice = Int where 0 <= it < 17
 type Extent = Int where 0 <= it <= 110
 type Gesture = press(KeyChoice) | wait | resize(Extent, Extent)
 
@@ -194,6 +196,9 @@ test "whatever the viewer does, only teachers move, and only between mornings" (
     fixed_from = if before.mode is :arranging | :forecasting(_) { group.teacher_count } else { 0 }
     expect viewer.app.park.formation.spots[fixed_from..]
       == before.park.formation.spots[fixed_from..]
-    if viewer.app.mode is :forecasting(shown) { expect shown.morning == viewer.app.park.forecast() }
+    if viewer.app.mode is :forecasting(shown) {
+      expect shown
+        == Forecast { ..Forecast(viewer.app.park, viewer.app.teacher), count: shown.count }
+    }
   }
 }
