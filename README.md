@@ -14,7 +14,8 @@ It looks best at 80 by 24 or larger. Nothing is saved.
 | arrows | move a teacher | ← → | go to another move |
 | Tab | pick another teacher | ↑ ↓ | see through someone's eyes |
 | t | turn the group, to see who could follow | + - | change the speed |
-| m | trace the mistakes | Enter | skip to the end |
+| f | forecast the next morning | Enter | skip to the end |
+| m | trace the mistakes | | |
 | r | replay the last morning | | |
 
 `?` shows help, and `q` quits.
@@ -24,6 +25,26 @@ A head points the way that its owner faces, and the teachers wear white. Colors 
 A trace shows the maker, and everyone on its lines, facing as they did when the move began, on the morning when they made or caught the mistake. If it gives someone several mornings, the latest counts, so an older line can seem to come from behind them.
 
 To start, watch one morning, and see what happens when the group turns its back on the pond. Then send a teacher to the gate.
+
+## The forecast
+Between mornings, `f` shows the whole next morning as it would go if nobody made a new slip. Unlike the preview, it goes by what people remember, mistakes and all, and by who would miss a turn. The lawn shows one move as a still picture, with everyone facing as they would when it begins. The chart gives each of the learners' 156 moves a mark:
+
+| Mark | | The learner |
+|-|-|-|
+| `▇` | known | is already sure of the move, and has it right |
+| `+` | helped | would do it right, but doesn't know it yet |
+| `?` | waiting | would have nothing to go by |
+| `!` | wrong | would make or copy a remembered mistake |
+
+The words below give the totals, what the chosen teacher's best spot would give, and who is lost at a turn. The best spot is the one that gives the most helped moves, with everyone else staying put.
+
+| In a forecast | |
+|-|-|
+| `,` `.` | go to another move |
+| arrows, Tab | move a teacher, or pick another |
+| b | put the teacher on the best spot |
+| Space | begin the morning |
+| f, Enter, Escape | go back, leaving the teachers where they are |
 
 ## What's proved
 In every move:

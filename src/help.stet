@@ -4,19 +4,24 @@ import extra/tui { Key }
 
 const closing_keys: List<Key> = [:char('?'), :char(' '), :escape, :enter]
 
+// These just fill a screen of 80 by 24.
 const paragraphs: List<Text> = [
   "The three in white know the routine by heart. The others copy someone who is in front of them "
     + "and in plain view, a moment late. With nobody to copy they go by memory, or else they wait. "
-    + "Each head points the way that its owner faces.",
-  "Whatever is copied often enough sticks, right or wrong. A wrong habit fades only when a teacher "
-    + "stands close in front.",
+    + "Heads point the way that people face. Whatever is copied often enough sticks, right or "
+    + "wrong. A wrong habit fades only when a teacher stands close in front.",
   """
     Between mornings
       space    begin the next morning
       arrows   move a teacher, and tab picks another
       t        turn the group, to see who could follow
+      f        forecast the next morning, as it would go if nobody slipped
       m        trace the mistakes
       r        replay the last morning
+    In a forecast, space, the arrows and tab work too, and f goes back
+      , .      go to another move
+      b        put the teacher on the spot that gives the most helped moves
+      A right move is "known" if it's sure already, and otherwise "helped".
     During a morning
       space    pause, and enter skips to the end
       ← →      go to another move

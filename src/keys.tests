@@ -158,14 +158,28 @@ test "the help gives each key its job" {
     space begin the next morning
     arrows move a teacher, and tab picks another
     t turn the group, to see who could follow
+    f forecast the next morning, as it would go if nobody slipped
     m trace the mistakes
     r replay the last morning
+    In a forecast, space, the arrows and tab work too, and f goes back
+    , . go to another move
+    b put the teacher on the spot that gives the most helped moves
+    A right move is "known" if it's sure already, and otherwise "helped".
     During a morning
     space pause, and enter skips to the end
     ← → go to another move
     ↑ ↓ see through someone's eyes
     + - change the speed
     """)
+}
+
+test "the help shows whole at 80 by 24" {
+  var viewer = Viewer()
+  _ = viewer.press(each("", "f"))
+  rows = viewer.press("?").lines()
+  expect rows[1].contains("The three in white")
+    and rows.any(row => row.contains("change the speed"))
+  expect not rows.any(row => row.contains("…"))
 }
 
 test "replay and mistakes aren't offered before the first morning" {

@@ -53,6 +53,14 @@ test "on each screen and at each size, the chart has all of the learners or isn'
   }
 }
 
+test "a forecast's chart has all of the learners or isn't there" {
+  (columns, rows) = (each(49, 68, 69, 80), each(19, 20, 21, 24))
+  var viewer = Viewer(size: (columns, rows))
+  screen = viewer.press("f")
+  expect screen.starts_with("Forecast of morning 1 ")
+  expect screen.contains("Lena +") == (columns >= 69 and rows >= 21)
+}
+
 test "a morning plays to its end, and then the teachers can be moved again" {
   var viewer = Viewer()
   expect viewer.press(" ").contains("Move 1 of 13")

@@ -44,6 +44,12 @@ fn main() {
   wait_for(terminal, edit screen, "Before morning 201 ")
   terminal.add("m".bytes)
   wait_for(terminal, edit screen, "First made by")
+
+  // A forecast still opens, and finds a better spot.
+  terminal.add("mf".bytes)
+  wait_for(terminal, edit screen, "With Noor on the best spot")
+  terminal.add("b".bytes)
+  wait_for(terminal, edit screen, "Noor is on a best spot.")
   terminal.add("q".bytes)
 
   // Read to the end, since it can't end while the terminal's buffer is full.
