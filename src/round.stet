@@ -38,6 +38,7 @@ pub type Round {
   claim every who in 0..@people.size { follows_first_noticed(@people, @actions, who) }
   claim every who in 0..@people.size { has_true_history(@people, @actions, who, @morning) }
   claim every who in 0..@people.size { slips_only_at_risk(@people, @actions, who) }
+  claim every who in 0..@people.size { slips_only_by_luck(@people, @actions, who) }
   claim every who in 0..@people.size {
     (@actions[who] is none) == has_nothing_to_go_by(@people, @actions, who)
   }
@@ -97,7 +98,7 @@ spec fn is_looking_at(people: [Performer], who: Int, time: Int) -> Bool {
 }
 
 // Nobody ignores a model who starts while they're looking for one, except for another that they
-// notice at least as soon.
+// notice at least as soon. Of two that they notice together, they follow the first in the group.
 spec fn follows_first_noticed(people: [Performer], actions: [Action?], who: Int) -> Bool {
   action = actions[who] else return true
   is_first_noticed(action.cue, people, actions, who)
@@ -106,10 +107,14 @@ spec fn follows_first_noticed(people: [Performer], actions: [Action?], who: Int)
 spec fn is_first_noticed(cue: Cue, people: [Performer], actions: [Action?], who: Int) -> Bool {
   every other in 0..people.size {
     if could_follow(people, actions, who, other) and actions[other] is some(example) {
-      cue.source is :model(_)
-        and cue.start <= example.cue.start + reaction_time(people[who], people[other])
+      is_preferred(cue, other, example.cue.start + reaction_time(people[who], people[other]))
     }
   }
+}
+
+spec fn is_preferred(cue: Cue, other: Int, noticed_at: Int) -> Bool {
+  cue.source is :model(model)
+    and (cue.start < noticed_at or (cue.start == noticed_at and model <= other))
 }
 
 spec fn could_follow(people: [Performer], actions: [Action?], who: Int, other: Int) -> Bool {
@@ -176,6 +181,24 @@ spec fn slips_only_at_risk(people: [Performer], actions: [Action?], who: Int) ->
   }
 }
 
+spec fn slips_only_by_luck(people: [Performer], actions: [Action?], who: Int) -> Bool {
+  people[who].luck < best_luck or not is_new_slip(people, actions, who)
+}
+
+// They do the move wrong, though what they go by is right.
+spec fn is_new_slip(people: [Performer], actions: [Action?], who: Int) -> Bool {
+  action = actions[who] else return false
+  action.version is :wrong(_) and match action.cue.source {
+    :heart => true
+    :habit | :guess => people[who].knowledge is :remembered(kept) and kept.version is :right
+    :model(model) => actions.get(model) is some(some(example)) and example.version is :right
+  }
+}
+
+pub spec fn has_no_new_slip(round: Round) -> Bool {
+  every who in 0..round.people.size { not is_new_slip(round.people, round.actions, who) }
+}
+
 spec fn has_nothing_to_go_by(people: [Performer], actions: [Action?], who: Int) -> Bool {
   people[who].knowledge is :nothing and every other in 0..people.size {
     actions[other] is none or not is_in_view(people, who, other)
@@ -223,6 +246,83 @@ pub proof fn a_close_teacher_is_enough(round: Round, who: Size, teacher: Size) {
   }
 }
 
+pub spec fn differ_only_in_luck(a: Round, b: Round) -> Bool {
+  a.morning == b.morning and a.people.size == b.people.size and every who in 0..a.people.size {
+    a.people[who].spot == b.people[who].spot
+      and a.people[who].facing == b.people[who].facing
+      and a.people[who].knowledge == b.people[who].knowledge
+      and a.people[who].patience == b.people[who].patience
+  }
+}
+
+// Luck decides who slips, and nothing else.
+pub proof fn only_slips_are_left_to_luck(a: Round, b: Round) {
+  require differ_only_in_luck(a, b), has_no_new_slip(a), has_no_new_slip(b)
+  claim a.actions == b.actions
+
+  prove every who in 0..a.people.size { a.actions[who] == b.actions[who] } by {
+    rounds_agree_before(
+      a,
+      b,
+      max(a.actions[who]?.cue.start else 0, b.actions[who]?.cue.start else 0) + 1,
+    )
+  }
+}
+
+// Whoever starts before `time` in one round does just the same in the other.
+spec fn is_matched_before(a: Round, b: Round, time: Int) -> Bool {
+  every who in 0..a.people.size {
+    if a.actions[who] is some(done) and done.cue.start < time {
+      b.actions.get(who) == some(a.actions[who])
+    }
+  }
+}
+
+// It goes a tick at a time, since what someone does depends only on those who started earlier.
+proof fn rounds_agree_before(a: Round, b: Round, time: Int) {
+  require differ_only_in_luck(a, b), has_no_new_slip(a), has_no_new_slip(b)
+  claim is_matched_before(a, b, time) and is_matched_before(b, a, time)
+  decreases time
+
+  if time > 0 {
+    rounds_agree_before(a, b, time - 1)
+    prove every who in 0..a.people.size {
+      if a.actions[who] is some(done) and done.cue.start < time { b.actions[who] == a.actions[who] }
+    } by {
+      next_start_is_matched(a, b, who, time - 1)
+    }
+
+    prove every who in 0..a.people.size {
+      if b.actions[who] is some(done) and done.cue.start < time { b.actions[who] == a.actions[who] }
+    } by {
+      next_start_is_matched(b, a, who, time - 1)
+    }
+  }
+}
+
+proof fn next_start_is_matched(a: Round, b: Round, who: Int, time: Int) {
+  require differ_only_in_luck(a, b), has_no_new_slip(a), has_no_new_slip(b)
+  require 0 <= who < a.people.size, is_matched_before(a, b, time), is_matched_before(b, a, time)
+  claim if a.actions[who] is some(done) and done.cue.start <= time {
+    b.actions[who] == a.actions[who]
+  }
+
+  view_is_the_same(a, b, who)
+  prove if a.actions[who] is some(done) and done.cue.start <= time {
+    b.actions[who]?.cue == done.cue
+  }
+}
+
+proof fn view_is_the_same(a: Round, b: Round, who: Int) {
+  require differ_only_in_luck(a, b), 0 <= who < a.people.size
+  claim every other in 0..a.people.size {
+    is_in_view(a.people, who, other) == is_in_view(b.people, who, other)
+  }
+
+  claim gives_up_at(a.people, who) == gives_up_at(b.people, who)
+  claim trusts_habit(a.people, who) == trusts_habit(b.people, who)
+}
+
 pub fn sees(people: [Performer], who: Size, other: Size) -> Bool {
   require who < people.size, other < people.size
   claim result == is_in_view(people, who, other)
@@ -245,6 +345,7 @@ pub fn Round.new(take people: List<Performer>, morning: Size) -> Round {
     }
 
     invariant every each_one in 0..people.size { slips_only_at_risk(people, actions, each_one) }
+    invariant every each_one in 0..people.size { slips_only_by_luck(people, actions, each_one) }
 
     // Time only goes forward, so nobody who starts later would have been a better model.
     invariant every each_one in 0..people.size { follows_first_noticed(people, actions, each_one) }
@@ -316,9 +417,15 @@ fn cue_for(people: [Performer], actions: [Action?], who: Size) -> Cue? {
     invariant every earlier in 0..other {
       if could_follow(people, actions, who, earlier) and actions[earlier] is some(example) {
         best is some(cue)
-          and cue.start <= example.cue.start + reaction_time(people[who], people[earlier])
+          and is_preferred(
+            cue,
+            earlier,
+            example.cue.start + reaction_time(people[who], people[earlier]),
+          )
       }
     }
+
+    invariant if best is some(cue) { cue.source is :model(model) and model < other }
 
     example = action else continue
     if unaided is some(own) and own.start <= example.cue.start { continue }
