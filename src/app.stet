@@ -3,7 +3,9 @@ import ./forecast { Forecast }
 import ./group { Person, Teacher }
 import ./lawn { Facing }
 import ./ledger { Entry }
-import ./park { Morning, Park, is_latest, knows_the_same }
+import ./park {
+  Morning, Park, forecasts_come_true, goes_as_forecast, is_forecast, is_latest, knows_the_same,
+}
 import ./playback { Playback, Speed }
 import ./routine
 
@@ -41,6 +43,9 @@ pub type App {
     @last_morning is some(morning) and ledger.is_ledger(trace.entries, @park, morning)
   }
 
+  // A forecast is never out of date.
+  claim if @mode is :forecasting(shown) { is_forecast(@park, shown.morning) }
+
   // The viewer moves only the experienced members, and only between mornings.
   claim every method {
     every learner in 3..group.size {
@@ -54,6 +59,7 @@ pub type App {
 
   // Skipping, replaying or anything else that the viewer does teaches nobody anything.
   claim every method except [begin_morning] { knows_the_same(old @park, @park) }
+  claim every method except [begin_morning] { @last_morning == old @last_morning }
 
 pub fn App.new(seed: Int) -> App { App { seed, park: Park(seed) } }
 
@@ -93,8 +99,15 @@ pub fn App.take_best_spot(edit self) {
 pub fn App.begin_morning(edit self) {
   claim @park.mornings_done == old @park.mornings_done + 1
   claim @mode is :watching(playback) and playback.count == 0 and playback.tick == 0
+  claim if old @mode is :forecasting(shown) {
+    @last_morning is some(real) and goes_as_forecast(@park.routine, real, shown.morning)
+  }
 
   morning = @park.practice()
+  proof if old @mode is :forecasting(shown) {
+    forecasts_come_true(old @park, morning, shown.morning)
+  }
+
   @last_morning = morning
   @mode = :watching(Playback(morning))
 }

@@ -5,7 +5,10 @@ import ./history
 import ./lawn { Facing, Spot }
 import ./learning
 import ./memory { Link, Memory, Mistake, Version }
-import ./round { Knowledge, Luck, Patience, Performer, Round, best_luck }
+import ./round {
+  Knowledge, Luck, Patience, Performer, Round, best_luck, has_no_new_slip,
+  only_slips_are_left_to_luck,
+}
 import ./routine { Count, Move, Routine }
 
 // The last few in the group have never been before. The other learners have hazy memories.
@@ -47,14 +50,16 @@ pub type Park {
     }
   }
 
-  // What's known at the end of one morning is what's known at the start of the next.
-  claim every method except [practice] { knows_the_same(old self, self) }
+  // What's known at the end of one morning is what's known at the start of the next, and nothing
+  // that's done in between changes its luck.
+  claim every method except [practice, perform] { knows_the_same(old self, self) }
 
 pub spec fn knows_the_same(before: Park, after: Park) -> Bool {
   after.minds == before.minds
     and after.mornings_done == before.mornings_done
     and after.routine == before.routine
     and after.past == before.past
+    and identical(after.rng, before.rng)
 }
 
 // The first three know every move by heart, and nobody else knows any that way.
@@ -247,12 +252,13 @@ pub fn Park.practice(edit self) -> Morning {
 
 // Each move of the morning starts from where people stand, what they knew at dawn, and the way that
 // the last move left them facing.
-spec fn is_next_morning(park: Park, rounds: [Round]) -> Bool {
-  every count in 0..rounds.size {
-    is_set_in(park, count, rounds[count]) and every person in 0..group.size {
-      rounds[count].people[person].facing == facing_after(park.routine, rounds, count, person)
+pub spec fn is_next_morning(park: Park, rounds: [Round]) -> Bool {
+  (every count in 0..rounds.size { is_set_in(park, count, rounds[count]) })
+    and every count in 0..rounds.size {
+      every person in 0..group.size {
+        rounds[count].people[person].facing == facing_after(park.routine, rounds, count, person)
+      }
     }
-  }
 }
 
 spec fn is_set_in(park: Park, count: Int, round: Round) -> Bool {
@@ -261,6 +267,7 @@ spec fn is_set_in(park: Park, count: Int, round: Round) -> Bool {
     and every person in 0..group.size {
       round.people[person].spot == park.formation.spots[person]
         and round.people[person].knowledge == park.minds[person].knowledge[count]
+        and round.people[person].patience == park.minds[person].patience
     }
 }
 
@@ -277,7 +284,60 @@ spec fn facing_after(moves: [Move], rounds: [Round], moves_done: Int, person: In
 
 // How the next morning would go if nobody made a new slip.
 pub fn Park.forecast(self) -> Morning {
+  claim is_forecast(self, result)
+
   @morning_with(List.filled(routine.length, List.filled(group.size, best_luck)))
+}
+
+pub spec fn is_forecast(park: Park, morning: Morning) -> Bool {
+  is_next_morning(park, morning) and every round in morning { has_no_new_slip(round) }
+}
+
+// Each move goes exactly as expected, unless someone makes a new slip in it or in an earlier turn.
+pub spec fn goes_as_forecast(moves: Routine, real: Morning, expected: Morning) -> Bool {
+  every count in 0..routine.length {
+    if has_no_slip_in_a_turn(moves, real, count) {
+      face_alike(real[count], expected[count])
+        and if has_no_new_slip(real[count]) { real[count].actions == expected[count].actions }
+    }
+  }
+}
+
+spec fn has_no_slip_in_a_turn(moves: [Move], rounds: [Round], moves_done: Int) -> Bool {
+  every count in 0..moves_done {
+    moves[count] is not :turn(_) or has_no_new_slip(rounds[count])
+  }
+}
+
+spec fn face_alike(a: Round, b: Round) -> Bool {
+  a.people.size == b.people.size
+    and every person in 0..a.people.size { a.people[person].facing == b.people[person].facing }
+}
+
+pub proof fn forecasts_come_true(park: Park, real: Morning, expected: Morning) {
+  require is_next_morning(park, real), is_forecast(park, expected)
+  claim goes_as_forecast(park.routine, real, expected)
+
+  prove every count in 0..routine.length {
+    if has_no_slip_in_a_turn(park.routine, real, count) {
+      face_alike(real[count], expected[count])
+        and if has_no_new_slip(real[count]) { real[count].actions == expected[count].actions }
+    }
+  } by {
+    move_comes_true(park, real, expected, count)
+  }
+}
+
+// It goes back a move at a time, since only a turn changes how anyone begins the next.
+proof fn move_comes_true(park: Park, real: Morning, expected: Morning, count: Count) {
+  require is_next_morning(park, real), is_forecast(park, expected)
+  require has_no_slip_in_a_turn(park.routine, real, count)
+  claim face_alike(real[count], expected[count])
+  claim if has_no_new_slip(real[count]) { real[count].actions == expected[count].actions }
+  decreases count
+
+  if count > 0 { move_comes_true(park, real, expected, count - 1) }
+  if has_no_new_slip(real[count]) { only_slips_are_left_to_luck(real[count], expected[count]) }
 }
 
 fn Park.perform(edit self) -> Morning {
@@ -293,11 +353,13 @@ fn Park.perform(edit self) -> Morning {
 // is by move, and then by person.
 fn Park.morning_with(self, lucks: [List<Luck>]) -> Morning {
   claim is_next_morning(self, result)
+  claim every count in 0..routine.length { has_lucks(result[count], lucks[count]) }
 
   var rounds = List<Round>(), facings = List.filled(group.size, routine.opening_facing)
   for count in 0..routine.length {
     invariant rounds.size == count and facings.size == group.size
     invariant is_next_morning(self, rounds)
+    invariant every earlier in 0..count { has_lucks(rounds[earlier], lucks[earlier]) }
     invariant every person in 0..group.size {
       facings[person] == facing_after(@routine, rounds, count, person)
     }
@@ -314,8 +376,12 @@ fn Park.morning_with(self, lucks: [List<Luck>]) -> Morning {
   rounds
 }
 
+spec fn has_lucks(round: Round, lucks: [Luck]) -> Bool {
+  every person in 0..round.people.size { lucks.get(person) == round.people[person].luck }
+}
+
 fn Park.round_for(self, count: Count, facings: [Facing], lucks: [Luck]) -> Round {
-  claim is_set_in(self, count, result)
+  claim is_set_in(self, count, result) and has_lucks(result, lucks)
   claim every person in 0..group.size { result.people[person].facing == facings[person] }
 
   performers = List.filled_by(group.size, person => Performer {
