@@ -1,7 +1,7 @@
 // What the viewer is looking at, and what they can do. This module knows nothing about the screen.
 import ./forecast { Forecast }
 import ./group { Person, Teacher }
-import ./lawn { Facing }
+import ./lawn { Facing, Spot }
 import ./ledger { Entry }
 import ./park {
   Morning, Park, forecasts_come_true, goes_as_forecast, is_forecast, is_latest, knows_the_same,
@@ -45,6 +45,9 @@ pub type App {
 
   // A forecast is never out of date.
   claim if @mode is :forecasting(shown) { is_forecast(@park, shown.morning) }
+  claim if @mode is :forecasting(shown) {
+    shown.morning == @park.forecast() and forecast.is_best(shown.best, @park, @teacher)
+  }
 
   // The viewer moves only the experienced members, and only between mornings.
   claim every method {
@@ -90,6 +93,17 @@ pub fn App.browse_forecast(edit self, step: Int) {
 }
 
 pub fn App.take_best_spot(edit self) {
+  claim every other in 0..group.size {
+    other == old @teacher or @park.formation.spots[other] == (old @park).formation.spots[other]
+  }
+
+  // Afterward, no free spot would help more than the forecast on the screen.
+  claim if old @mode is :forecasting(_) {
+    @mode is :forecasting(shown) and every spot: Spot {
+      forecast.helps_at_most(@park, @teacher, spot, forecast.moves_with(:helped, shown.morning))
+    }
+  }
+
   :forecasting(shown) = @mode else return
   @park.place_teacher(@teacher, shown.best.spot)
   @mode.refresh(@park, @teacher)

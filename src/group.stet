@@ -67,9 +67,16 @@ pub fn Formation.move_teacher(edit self, teacher: Teacher, toward: Facing) {
   @spots[teacher] = spot
 }
 
+pub spec fn Formation.has_room_for(self, teacher: Teacher, spot: Spot) -> Bool {
+  @spots[teacher] == spot or not @spots.has(spot)
+}
+
 // Takes a teacher straight to a spot that nobody else has.
 pub fn Formation.place_teacher(edit self, teacher: Teacher, spot: Spot) {
-  require @spots[teacher] == spot or not @spots.has(spot)
+  proved require @has_room_for(teacher, spot)
+  claim every other in 0..size {
+    @spots[other] == if other == teacher { spot } else { (old @spots)[other] }
+  }
 
   @spots[teacher] = spot
 }

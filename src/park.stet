@@ -181,7 +181,18 @@ pub fn Park.move_teacher(edit self, teacher: Teacher, toward: Facing) {
 }
 
 pub fn Park.place_teacher(edit self, teacher: Teacher, spot: Spot) {
+  proved require @formation.has_room_for(teacher, spot)
+  claim is_moved(old self, teacher, spot, self)
+
   @formation.place_teacher(teacher, spot)
+}
+
+// The two are alike, except that afterward this teacher is on this spot.
+pub spec fn is_moved(before: Park, teacher: Teacher, spot: Spot, after: Park) -> Bool {
+  knows_the_same(before, after) and every person in 0..group.size {
+    after.formation.spots[person]
+      == if person == teacher { spot } else { before.formation.spots[person] }
+  }
 }
 
 // How a move would spread if everyone faced this way, and no learner remembered it.
