@@ -61,9 +61,17 @@ Over any number of mornings:
 - Every mistake that's made or remembered names someone who really slipped on that morning, and then each person who really copied it from the one before, down to whoever has it now.
 - No two people have the same spot. The viewer moves only the teachers, and only between mornings. Nothing but beginning a morning changes what anyone knows.
 
+In a forecast:
+- It goes by the same rules as a morning, from where people stand and what they remember now, and nobody in it makes a new slip.
+- When the morning comes, each move goes exactly as forecast (how people face, who waits, who copies whom, how late, and who is wrong) unless someone makes a new slip in it or in an earlier turn.
+- It changes no memory, no trace and no morning's luck.
+- Its totals are the counts of the learners' helped, waiting, wrong and known moves.
+- `b` moves only the chosen teacher, and afterward no free spot for them would help more. Which of the spots that tie it picks is only tested.
+
 On the page that's handed over to be painted:
 - During a morning, a figure stays as it was until its owner starts. If a learner is moving, their model was already moving a tick earlier. Only someone who waits is marked as waiting, and only someone who is wrong as mistaken.
 - Each sight line joins a learner to their model. The spots that are lit are exactly those that the chosen person could see as the move began.
+- In a forecast, everyone faces as they would when the move begins, just those who would wait or be wrong are marked so, each line joins a learner to their model, and the chart has each learner's outcome for each move.
 - After a morning, the viewer is told that everyone knows the whole routine by heart exactly when every learner is sure of every move and has it right.
 - The list of mistakes has every one that was made on the last morning or is remembered, just once and under its own origin, and no other.
 - A trace picks out whoever first made the mistake, and marks those who have it. It has a line wherever the mistake passed between two people on its way to them, and nowhere else.
@@ -71,7 +79,8 @@ On the page that's handed over to be painted:
 
 ## What's only tested
 - Painting a page, and choosing which page or which mistake to show. Tests read the cells of an 80 by 24 screen, to see who moves on each tick of a morning, which spots are lit, whom a trace picks out and joins, and which way their heads point. Others paint packed crowds at a range of sizes, to see that nobody is painted over and that every line shows.
-- The rest of the words, the colors, the chart, which pose or step a figure makes, which way the routine has people face in a trace, and the preview between mornings.
+- The rest of the words, the colors, the chart of memories, which pose or step a figure makes, which way the routine has people face in a trace, and the preview between mornings.
+- Which move a forecast opens on, who is lost at a turn, and how ties for the best spot are broken. The best spot is compared with a plain ranking of them all.
 - That each key does what the screen says. Every printable key, the arrows, Tab, Enter and Escape are tried on each screen, and the speeds are timed.
 - How far off the line of sight a body still blocks it. That's compared with a ruler for every three spots on the lawn.
 - How distance slows a learner down, and how likely a slip is.

@@ -61,6 +61,8 @@ pub fn during(round: Round, move: Move, person: Person, tick: Size) -> Figure {
 // Shows `person` holding whatever they do in a round. Even in a turn, their head shows whom they
 // could see as it began.
 pub fn still(round: Round, move: Move, person: Person) -> Figure {
+  claim shows_still(result, round, person)
+
   (performer, action) = (round.people[person], round.actions[person])
   figure = Figure {
     person,
@@ -74,6 +76,14 @@ pub fn still(round: Round, move: Move, person: Person) -> Figure {
   if figure.is_waiting { return figure }
   made = if figure.is_mistaken { move.mistaken() } else { move }
   Figure { ..making(figure, made, :holding), facing: performer.facing }
+}
+
+pub spec fn shows_still(figure: Figure, round: Round, person: Int) -> Bool {
+  figure.person == person
+    and figure.spot == round.people[person].spot
+    and figure.facing == round.people[person].facing
+    and figure.is_waiting == (round.actions[person] is none)
+    and figure.is_mistaken == (round.actions[person] is some(done) and done.version is :wrong(_))
 }
 
 // A figure stays just as it was until its owner starts, and is then seen to move until the round is

@@ -23,6 +23,19 @@ pub fn handle_keys(edit app: App) {
 }
 
 pub fn describe(app: App, shown: Forecast) -> Page {
+  claim result.scene.figures.size == group.size and result.scene.selected == app.teacher
+  claim every person in 0..group.size {
+    figures.shows_still(result.scene.figures[person], shown.morning[shown.count], person)
+  }
+
+  claim figures.shows_copying(result.scene.threads, shown.morning[shown.count], Size.largest())
+  claim result.chart.count == shown.count
+  claim result.chart.grid is :outcomes(marks) and every learner in 3..group.size {
+    every count in 0..routine.length {
+      forecast.has_outcome(shown.morning[count], learner, marks[learner][count])
+    }
+  }
+
   name = group.name(app.teacher)
   round = shown.morning[shown.count]
   move = app.park.routine[shown.count]
