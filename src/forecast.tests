@@ -62,6 +62,12 @@ test "of two spots that help as much, the best has fewer wrong moves" {
   expect best_placing(park, 0).spot == spot_at(9, 4)
 }
 
+test "a teacher whose spot helps the most stays, even if another has fewer wrong moves" {
+  var park = park_after(15, 6)
+  park.place_teacher(0, spot_at(1, 3))
+  expect best_placing(park, 0).spot == spot_at(1, 3)
+}
+
 test "of spots that tie on both counts, the best is nearest the pond" {
   park = park_after(5, 0)
   for (column, row) in [(9, 4), (4, 5), (6, 5)] {

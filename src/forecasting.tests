@@ -183,3 +183,39 @@ test "each move is drawn as a morning would show it, with heads as they were whe
     expect screen.highlighted_moves() == [shown.count]
   }
 }
+
+test "the learners who are lost are those who face otherwise than the teachers" {
+  var viewer = forecast_after(each(1, 9), each(0, 8))
+  learners = List.filled_by(12, at => group.name(at + group.teacher_count))
+  for _ in 0..routine.length {
+    words = viewer.words(".")
+    lost = learners.filter(name => viewer.facing_of(name) != viewer.facing_of("Mei"))
+    expect words.size <= 3
+    expect words.get(2)
+      == if lost.is_empty() { none } else { some("Lost at a turn: {lost.join(", ")}") }
+  }
+}
+
+test "a forecast opens on the chart's first column that has a ? or a !" {
+  var first_marks = Set<Text>()
+
+  // After these walks, everyone in park 27 is sure of every move, so nobody waits.
+  walks = "{left}{left}{down}{down}\t{down.repeat(4)}\t{right}{right}{down}{down}"
+  for keys in ["", " \r".repeat(3), " \r".repeat(10) + walks + " \r".repeat(10)] {
+    var viewer = Viewer(27)
+    _ = viewer.press("{keys}f")
+    screen = viewer.look()
+    for count in 0..routine.length {
+      marks = List
+        .filled_by(12, at => screen.chart_at(at + group.teacher_count, count))
+        .filter(mark => mark != "+" and mark != "▇")
+      expect screen.highlighted_moves().has(count) == not marks.is_empty()
+      if marks.is_empty() { continue }
+      first_marks.add(Set.of(marks).keys().sorted().join(" and "))
+      break
+    }
+  }
+
+  // Either kind of trouble is enough.
+  expect first_marks.has("?") and first_marks.has("wrong")
+}
