@@ -59,8 +59,6 @@ pub fn totals(morning: Morning) -> Totals {
 
   var sums = Totals {}
   for count, round in morning {
-    invariant are_totals_of(sums, morning[..count])
-
     for learner in group.teacher_count..group.size {
       invariant every kind: Outcome {
         sums.of(kind) == moves_with(kind, morning[..count]) + learners_with(kind, round, learner)

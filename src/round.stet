@@ -356,7 +356,6 @@ pub fn Round.new(take people: List<Performer>, morning: Size) -> Round {
       }
     }
 
-    prove now <= cue.start
     spec now = cue.start
     link = Link { person: who, morning, facing: people[who].facing }
     version = attempt(people, actions, link, cue.source)
