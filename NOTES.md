@@ -1,7 +1,7 @@
 # Notes
 
 ## Open questions about the spec
-None.
+- What should `u` do when another teacher now stands on the spot that it would go back to? The ticket doesn't say. Going there would break rule 7, and swapping them would break rule 13. So for now nothing happens, and `u` works again once the spot is free. Two teachers who have swapped spots need an arrow or `b` before either can go back.
 
 ## Rules that must always hold
 1. A learner copies only someone who is in front of them, with nobody in the way.
@@ -16,6 +16,8 @@ None.
 10. A move goes exactly as forecast (how people face, who waits, who copies whom, how late, and who is wrong) unless someone makes a new slip in it or in an earlier turn.
 11. A forecast changes no memory, no trace and no morning's luck.
 12. After `b`, no free spot for that teacher would help more.
+13. `u` moves nobody but the chosen teacher.
+14. `u` changes no memory, no trace and no morning's luck.
 
 ## Other rules that a user would notice
 - The routine has 13 moves and goes once around, by quarter turns. A step goes out and comes back, so it doesn't change who sees whom.
@@ -38,6 +40,8 @@ None.
 - In a trace of a wrong turn too, heads point as they did before turning. A step is drawn from the facing that's shown.
 - Four learners start with no memories. The other eight get hazy ones by chance, mostly of the turns, so in a rare park one of them has none either. Learners keep off the edges and never start three abreast, so a teacher can always be put close in front of any of them.
 - A teacher who is moved skips over taken spots, and stops at the edge.
+- Between mornings or in a forecast, `u` sends the chosen teacher to where they stood during the last morning, or before the first, to where they started. Only beginning a morning changes that spot, so a second `u` does nothing.
+- After `u`, the same teacher is chosen, the preview keeps its facing, and a forecast stays on the same move.
 - Skipping, replaying or changing the speed never changes what's learned.
 - The preview between mornings shows a move that no learner remembers, whatever they really know.
 - A forecast counts as between mornings, so the teachers can be moved in it, and they stay where they were put.
