@@ -1,6 +1,6 @@
 // What the viewer is looking at, and what they can do. This module knows nothing about the screen.
 import ./forecast { Forecast }
-import ./group { Person, Teacher }
+import ./group { Formation, Person, Teacher }
 import ./lawn { Facing, Spot }
 import ./ledger { Entry }
 import ./park {
@@ -27,6 +27,7 @@ pub type App {
   pub readonly seed: Int,
   pub readonly park: Park,
   pub readonly last_morning: Morning? = none,
+  last_formation: Formation,  // where people stood during it, or else where they started
   pub readonly mode: Mode = :arranging,
   pub readonly teacher: Teacher = 0,                      // the one that the arrows move
   pub readonly preview: Facing = routine.opening_facing,  // how the group faces between mornings
@@ -64,7 +65,10 @@ pub type App {
   claim every method except [begin_morning] { knows_the_same(old @park, @park) }
   claim every method except [begin_morning] { @last_morning == old @last_morning }
 
-pub fn App.new(seed: Int) -> App { App { seed, park: Park(seed) } }
+pub fn App.new(seed: Int) -> App {
+  park = Park(seed)
+  App { seed, park, last_formation: park.formation }
+}
 
 pub fn App.next_teacher(edit self) {
   @teacher = (@teacher + 1) % group.teacher_count
@@ -79,6 +83,15 @@ pub fn App.move_teacher(edit self, toward: Facing) {
 
   if @mode is not :arranging | :forecasting(_) { return }
   @park.move_teacher(@teacher, toward)
+  @mode.refresh(@park, @teacher)
+}
+
+// The chosen teacher goes back to where they last stood, unless someone is standing there.
+pub fn App.send_teacher_back(edit self) {
+  if @mode is not :arranging | :forecasting(_) { return }
+  spot = @last_formation.spots[@teacher]
+  if @park.formation.spots.has(spot) { return }
+  @park.place_teacher(@teacher, spot)
   @mode.refresh(@park, @teacher)
 }
 
@@ -123,6 +136,7 @@ pub fn App.begin_morning(edit self) {
   }
 
   @last_morning = morning
+  @last_formation = @park.formation
   @mode = :watching(Playback(morning))
 }
 

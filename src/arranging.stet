@@ -19,6 +19,7 @@ pub fn handle_placing_keys(edit app: App) {
   }
 
   if ui.is_pressed(:tab) { app.next_teacher() }
+  if ui.is_pressed(:char('u')) { app.send_teacher_back() }
 }
 
 pub fn handle_keys(edit app: App) {

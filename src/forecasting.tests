@@ -11,18 +11,6 @@ fn forecast_after(seed: Int, mornings: Size) -> Viewer {
   viewer
 }
 
-// The sentences under the park, after these keys.
-fn Viewer.words(edit self, keys: Str = "") -> List<Text> {
-  @press(keys).lines()[20..23].filter(line => not line.is_blank()).map(line => "{line}")
-}
-
-fn Viewer.caption(edit self, keys: Str = "") -> Text { @press(keys).lines()[1] }
-
-fn Viewer.spot_of(self, name: Str) -> Spot { @app.park.formation.spots[named(name)] }
-
-// Their column and row, counted from 1.
-fn Viewer.place_of(self, name: Str) -> (Int, Int) { (@spot_of(name).x + 1, @spot_of(name).y + 1) }
-
 fn Viewer.facing_of(edit self, name: Str) -> Facing {
   @look().facing_of(named(name), @spot_of(name))
 }

@@ -76,6 +76,7 @@ test "between mornings, each key does what the screen says" {
     (left, "Noor at 1 2"),
     (right, "Noor at 5 2"),
     (tab, "placing Otto"),
+    ("u", "Noor at 4 0"),
     ("t", "facing the gate"),
     ("f", "forecast, move 4"),
     ("r", "playing, move 1"),
@@ -96,6 +97,7 @@ test "in a forecast, each key does what the screen says" {
     (right, "Noor at 5 2"),
     (tab, "placing Otto"),
     ("b", "Noor at 3 4"),
+    ("u", "Noor at 4 0"),
     (",", "move 4"),
     (".", "move 6"),
     ("f", "between mornings"),

@@ -53,6 +53,20 @@ pub fn Viewer.wait(edit self, time: Duration) -> Text {
   @press("")
 }
 
+// The sentences under the park, after these keys.
+pub fn Viewer.words(edit self, keys: Str = "") -> List<Text> {
+  @press(keys).lines()[20..23].filter(line => not line.is_blank()).map(line => "{line}")
+}
+
+pub fn Viewer.caption(edit self, keys: Str = "") -> Text { @press(keys).lines()[1] }
+
+pub fn Viewer.spot_of(self, name: Str) -> Spot { @app.park.formation.spots[named(name)] }
+
+// Their column and row, counted from 1.
+pub fn Viewer.place_of(self, name: Str) -> (Int, Int) {
+  (@spot_of(name).x + 1, @spot_of(name).y + 1)
+}
+
 data Cell { glyph: Char = ' ', style: Style = Style {} }
 
 // A screen of 80 by 24, on which each spot is 6 cells wide and 3 tall.

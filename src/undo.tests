@@ -1,0 +1,92 @@
+// u sends the chosen teacher back to where they last stood.
+import ./viewer { Viewer, down, left, right }
+
+// Skips through some mornings in park 9.
+fn after_mornings(mornings: Size) -> Viewer {
+  var viewer = Viewer(9)
+  _ = viewer.press(" \r".repeat(mornings))
+  viewer
+}
+
+// Where Mei is after these keys.
+fn Viewer.mei(edit self, keys: Str = "") -> (Int, Int) {
+  _ = @press(keys)
+  @place_of("Mei")
+}
+
+test "before any morning, u goes back to the start, and the preview follows" {
+  var viewer = Viewer(9)
+  at_first = viewer.press("t")
+  expect viewer.mei("{down}{down}{right}") == (6, 4)
+  expect viewer.press("u") == at_first and viewer.mei() == (3, 1)
+  expect viewer.caption().starts_with("Placing Mei. If everyone faced the sunrise")
+  expect viewer.words()
+    .has("Learners that a new move would reach: pond 12, sunrise 8, gate 0, pines 8.")
+}
+
+test "u takes back b, the forecast follows on the same move, and a second u does nothing" {
+  var viewer = after_mornings(8)
+  expect viewer.mei("fb.") == (9, 4) and viewer.caption().contains("Move 5 of 13")
+  expect viewer.mei("u") == (3, 1) and viewer.caption().starts_with("Placing Mei. Move 5 of 13")
+  expect viewer.words() == [
+    "If nobody slips: 2 helped, 46 waiting, 12 wrong, 96 known.",
+    "With Mei on the best spot: 23 helped.",
+  ]
+
+  screen = viewer.press("")
+  expect viewer.press("u") == screen
+}
+
+test "u leaves the other teachers where they were put" {
+  var viewer = after_mornings(8)
+  expect viewer.mei("fb\tb\tb\tu") == (3, 1)
+  expect viewer.place_of("Noor") == (5, 5) and viewer.place_of("Otto") == (1, 5)
+  expect viewer.words()[0] == "If nobody slips: 22 helped, 29 waiting, 9 wrong, 96 known."
+}
+
+test "a morning changes the spot, watched or skipped, and a replay or a forecast doesn't" {
+  var viewer = Viewer(9)
+  _ = viewer.press("{left}{left}" + each(" ", "f "))
+  screen = if each(true, false) { viewer.press("\r") } else { viewer.wait(60s) }
+  expect screen.starts_with("Before morning 2 ")
+  expect viewer.mei("{down}{down}") == (1, 3)
+  expect viewer.mei("r\rffu") == (1, 1)
+}
+
+test "u does nothing in a replay, a trace or the help" {
+  var viewer = after_mornings(8)
+  expect viewer.mei(down) == (3, 2)
+  for (open, close) in [("r", "\r"), ("m", "m"), ("?", "?"), ("f?", "?f")] {
+    screen = viewer.press(open)
+    expect viewer.press("u") == screen and viewer.mei(close) == (3, 2)
+  }
+
+  expect viewer.mei("u") == (3, 1)
+}
+
+test "trying the best spot and taking it back changes no morning, chart or trace" {
+  var viewer = Viewer(9), other = after_mornings(9)
+  screen = viewer.press("fbu \r".repeat(9))
+  expect screen.contains(
+    "That morning had 46 waits and 12 wrong moves. The routine is 62% learned."
+  )
+  expect screen == other.press("") and viewer.press("m") == other.press("m")
+  for _ in other.app.mistakes() { expect viewer.press(right) == other.press(right) }
+  expect viewer.app.last_morning == other.app.last_morning
+}
+
+test "u does nothing while another teacher has the spot, and works once they leave" {
+  var viewer = Viewer(9)
+  screen = viewer.press(each("", "f") + "{left}\t{left}{left}\t\t")
+  expect viewer.mei() == (2, 1) and viewer.place_of("Noor") == (3, 1)
+  expect viewer.press("u") == screen
+  expect viewer.mei("\tu\t\t") == (2, 1) and viewer.place_of("Noor") == (5, 1)
+  expect viewer.mei("u") == (3, 1)
+}
+
+test "two teachers who have swapped spots can go back once one steps aside" {
+  var viewer = Viewer(9)
+  _ = viewer.press("{left}\t{left}{left}\t\t{right}{right}")
+  expect viewer.mei("u\tu") == (5, 1) and viewer.place_of("Noor") == (3, 1)
+  expect viewer.mei("{left}\t\tu\tu") == (3, 1) and viewer.place_of("Noor") == (5, 1)
+}
