@@ -13,12 +13,15 @@ It looks best at 80 by 24 or larger. Nothing is saved.
 | Space | begin the next morning | Space | pause |
 | arrows | move a teacher | ← → | go to another move |
 | Tab | pick another teacher | ↑ ↓ | see through someone's eyes |
-| t | turn the group, to see who could follow | + - | change the speed |
-| f | forecast the next morning | Enter | skip to the end |
+| u | send the teacher back | + - | change the speed |
+| t | turn the group, to see who could follow | Enter | skip to the end |
+| f | forecast the next morning | | |
 | m | trace the mistakes | | |
 | r | replay the last morning | | |
 
 `?` shows help, and `q` quits.
+
+Between mornings or in a forecast, `u` sends the chosen teacher back to where they stood during the last morning, or before the first, to where they started. One press takes back all of their moves since then, and leaves the other teachers alone. If another teacher is standing on that spot, nothing happens, so move that one first.
 
 A head points the way that its owner faces, and the teachers wear white. Colors run from green through yellow to orange as people get later. A blue `?` is waiting, and a pink `!` is making a mistake. Dotted lines show who copies whom, and the chart shows what each learner remembers of each move.
 
@@ -43,6 +46,7 @@ The words below give the totals, what the chosen teacher's best spot would give,
 | `,` `.` | go to another move |
 | arrows, Tab | move a teacher, or pick another |
 | b | put the teacher on the best spot |
+| u | send the teacher back to where they stood during the last morning |
 | Space | begin the morning |
 | f, Enter, Escape | go back, leaving the teachers where they are |
 

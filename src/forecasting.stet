@@ -64,10 +64,11 @@ pub fn describe(app: App, shown: Forecast) -> Page {
     chart: chart.of_forecast(app.park.routine, shown.morning, shown.count),
     story: sentences,
     keys: [
-      ("space", "begin"),
-      ("arrows", "move"),
-      ("tab", "teacher"),
+      ("space", "go"),
+      ("←↑↓→", "move"),
+      ("tab", "next"),
       ("b", "best spot"),
+      ("u", "undo"),
       (", .", "moves"),
       ("f", "back"),
     ],

@@ -14,11 +14,11 @@ const paragraphs: List<Text> = [
     Between mornings
       space    begin the next morning
       arrows   move a teacher, and tab picks another
+      u        send that teacher back to their last morning's spot, if it's free
       t        turn the group, to see who could follow
       f        forecast the next morning, as it would go if nobody slipped
-      m        trace the mistakes
-      r        replay the last morning
-    In a forecast, space, the arrows and tab work too, and f goes back
+      m        trace the mistakes, and r replays the last morning
+    In a forecast, space, the arrows, tab and u work too, and f goes back
       , .      go to another move
       b        put the teacher on the spot that gives the most helped moves
       A right move is "known" if it's sure already, and otherwise "helped".

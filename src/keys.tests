@@ -88,7 +88,7 @@ test "between mornings, each key does what the screen says" {
 
 test "in a forecast, each key does what the screen says" {
   expect key_line(to_forecasting)
-    == "space begin  arrows move  tab teacher  b best spot  , . moves  f back  q quit"
+    == "space go  ←↑↓→ move  tab next  b best spot  u undo  , . moves  f back  q quit"
   expect effects(to_forecasting) == Map.of_pairs([
     (" ", "playing, move 1, morning 2"),
     (up, "Noor at 4 0"),
@@ -159,11 +159,11 @@ test "the help gives each key its job" {
     Between mornings
     space begin the next morning
     arrows move a teacher, and tab picks another
+    u send that teacher back to their last morning's spot, if it's free
     t turn the group, to see who could follow
     f forecast the next morning, as it would go if nobody slipped
-    m trace the mistakes
-    r replay the last morning
-    In a forecast, space, the arrows and tab work too, and f goes back
+    m trace the mistakes, and r replays the last morning
+    In a forecast, space, the arrows, tab and u work too, and f goes back
     , . go to another move
     b put the teacher on the spot that gives the most helped moves
     A right move is "known" if it's sure already, and otherwise "helped".

@@ -50,6 +50,11 @@ fn main() {
   wait_for(terminal, edit screen, "With Noor on the best spot")
   terminal.add("b".bytes)
   wait_for(terminal, edit screen, "Noor is on a best spot.")
+
+  // The key that it offers takes that back.
+  wait_for(terminal, edit screen, "u undo")
+  terminal.add("u".bytes)
+  wait_for(terminal, edit screen, "With Noor on the best spot")
   terminal.add("q".bytes)
 
   // Read to the end, since it can't end while the terminal's buffer is full.
