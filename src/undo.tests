@@ -1,5 +1,5 @@
 // u sends the chosen teacher back to where they last stood.
-import ./viewer { Viewer, down, left, right }
+import ./viewer { Viewer, down, left, right, up }
 
 // Skips through some mornings in park 9.
 fn after_mornings(mornings: Size) -> Viewer {
@@ -89,4 +89,54 @@ test "two teachers who have swapped spots can go back once one steps aside" {
   _ = viewer.press("{left}\t{left}{left}\t\t{right}{right}")
   expect viewer.mei("u\tu") == (5, 1) and viewer.place_of("Noor") == (3, 1)
   expect viewer.mei("{left}\t\tu\tu") == (3, 1) and viewer.place_of("Noor") == (5, 1)
+}
+
+// The teachers start in one row, so with these they often take each other's spots.
+const some_keys: List<Text> = [
+  left,
+  right,
+  left + left,
+  up,
+  down,
+  "\t",
+  "\t\t",
+  "b",
+  "f",
+  "t",
+  ".",
+  " ",
+  "\r",
+  "r",
+  "m",
+  "?",
+]
+
+type KeyChoice = Int where 0 <= it < 16
+
+test "after any keys, u goes to the spot of the last morning if it may, and does nothing else" (
+  seed: Int,
+  choices: List<KeyChoice>,
+) {
+  set_time_limit(120s)
+  var viewer = Viewer(seed)
+  var stood = copy viewer.app.park.formation.spots
+  for choice in choices.first_items(20) {
+    mornings = viewer.app.park.mornings_done
+    screen = viewer.press(some_keys[choice])
+    app = viewer.app
+    if app.park.mornings_done > mornings { stood = app.park.formation.spots }
+
+    // It's pressed in a copy, so that the viewer's own moves add up.
+    var trial = Viewer { ..Viewer(), app }
+    after = trial.press("u")
+    var expected = copy app.park.formation.spots
+    if screen.contains("Placing ") and not expected.has(stood[app.teacher]) {
+      expected[app.teacher] = stood[app.teacher]
+    } else {
+      expect after == screen
+    }
+
+    expect trial.app.park.formation.spots == expected
+    expect after.lines()[..2] == screen.lines()[..2]
+  }
 }

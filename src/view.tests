@@ -175,6 +175,7 @@ const all_keys: List<Text> = [
   "?",
   "f",
   "b",
+  "u",
   ",",
   ".",
   up,
@@ -183,7 +184,7 @@ const all_keys: List<Text> = [
   right,
 ]
 
-type KeyChoice = Int where 0 <= it < 17
+type KeyChoice = Int where 0 <= it < 18
 type Extent = Int where 0 <= it <= 110
 type Gesture = press(KeyChoice) | wait | resize(Extent, Extent)
 
