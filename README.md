@@ -72,6 +72,12 @@ In a forecast:
 - Its totals are the counts of the learners' helped, waiting, wrong and known moves.
 - `b` moves only the chosen teacher, and afterward no free spot for them would help more. Which of the spots that tie it picks is only tested.
 
+When a teacher is sent back with `u`:
+- Between mornings or in a forecast, the chosen teacher goes to where they stood during the last morning, or before the first, to where they started, if that spot is free. If it isn't, or in a morning, a replay or a trace, nothing changes. That the help ignores the key is only tested.
+- Only beginning a morning changes the spot that they go back to.
+- Nobody else moves, and no memory, trace or morning's luck changes.
+- The same teacher stays chosen, and the preview keeps its facing. A forecast follows at once, and stays on the same move.
+
 On the page that's handed over to be painted:
 - During a morning, a figure stays as it was until its owner starts. If a learner is moving, their model was already moving a tick earlier. Only someone who waits is marked as waiting, and only someone who is wrong as mistaken.
 - Each sight line joins a learner to their model. The spots that are lit are exactly those that the chosen person could see as the move began.

@@ -65,7 +65,20 @@ pub type App {
   claim every method except [begin_morning] { knows_the_same(old @park, @park) }
   claim every method except [begin_morning] { @last_morning == old @last_morning }
 
+  // A teacher is sent back to where they really stood, and only a new morning changes that spot.
+  claim if @last_morning is some(morning) {
+    every count in 0..routine.length {
+      every person in 0..group.size {
+        morning[count].people[person].spot == @last_formation.spots[person]
+      }
+    }
+  }
+
+  claim every method except [begin_morning] { @last_formation == old @last_formation }
+
 pub fn App.new(seed: Int) -> App {
+  claim result.last_formation == result.park.formation
+
   park = Park(seed)
   App { seed, park, last_formation: park.formation }
 }
@@ -88,6 +101,25 @@ pub fn App.move_teacher(edit self, toward: Facing) {
 
 // The chosen teacher goes back to where they last stood, unless someone is standing there.
 pub fn App.send_teacher_back(edit self) {
+  claim @teacher == old @teacher and @preview == old @preview
+  claim every other in 0..group.size {
+    other == @teacher or @park.formation.spots[other] == (old @park).formation.spots[other]
+  }
+
+  spec stood = (old @last_formation).spots[old @teacher]
+  claim if old @mode is :arranging | :forecasting(_)
+      and not (old @park).formation.spots.has(stood) {
+    @park.formation.spots[@teacher] == stood
+  } else {
+    identical(self, old self)
+  }
+
+  // The same screen shows, and a forecast stays on its move.
+  claim match old @mode {
+    :forecasting(before) => @mode is :forecasting(shown) and shown.count == before.count
+    else => @mode == old @mode
+  }
+
   if @mode is not :arranging | :forecasting(_) { return }
   spot = @last_formation.spots[@teacher]
   if @park.formation.spots.has(spot) { return }
