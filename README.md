@@ -51,18 +51,21 @@ The words below give the totals, what the chosen teacher's best spot would give,
 | f, Enter, Escape | go back, leaving the teachers where they are |
 
 ## What's proved
+A learner's *model* is the person they copy. A teacher is *close* within two paces, or a knight's move. A *slip* is a new mistake, made by misreading a right model or misremembering a right move, and a morning's *luck* decides who slips.
+
 In every move:
 - A learner copies only someone who is in front of them, with nobody in the way, and starts later than that person. The view takes in two paces to each side for each pace ahead, and someone who stands squarely between always blocks it.
 - Someone waits exactly when they have no memory of the move and can see nobody do it.
-- A learner who isn't sure follows whoever they notice first, of those who start before they would have guessed. A hazy memory is used only late, and only if nobody in view has moved by then.
+- A learner who isn't sure follows whoever they notice first. One with a hazy memory waits a while for a model, and guesses only if nobody in view has started by then.
 - A sure learner starts on the count and does as they remember, unless they're wrong and have a close teacher in view. No other learner starts on the count.
 - The three teachers do it right, on the count. Anyone with a close teacher in view does it right too.
 
 Over any number of mornings:
 - Each move starts from where people stand, the way that the last move left them facing, and what they had learned by the end of the morning before.
-- A learner remembers only what they came with or have done. Going by a right memory counts half as much as copying, and going by a wrong one leaves it just as it was. A wrong guess replaces a hazy right memory at once, with the faintest there is. Waiting teaches nothing. Four copies in a row, all right or all wrong, make a beginner sure, and nine make any learner sure of the way that they copied.
+- A learner remembers only what they came with or have done. Going by a right memory counts half as much as copying, and going by a wrong one leaves it just as it was. A wrong guess replaces a hazy right memory at once, with the faintest there is. Waiting teaches nothing.
+- Four copies in a row, all right or all wrong, make someone who had no memory of a move sure of it. Nine make any learner sure of the way that they copied.
 - Nobody is sure of a wrong move without having copied it wrong on at least four mornings. Misreading a model counts as copying it wrong.
-- Every mistake that's made or remembered names someone who really slipped on that morning, and then each person who really copied it from the one before, down to whoever has it now.
+- Every mistake that's made or remembered has a true history: who first slipped and on which morning, and then each person who copied it from the one before, down to whoever has it now.
 - No two people have the same spot. The viewer moves only the teachers, and only between mornings. Nothing but beginning a morning changes what anyone knows.
 
 In a forecast:
@@ -70,31 +73,33 @@ In a forecast:
 - When the morning comes, each move goes exactly as forecast (how people face, who waits, who copies whom, how late, and who is wrong) unless someone makes a new slip in it or in an earlier turn.
 - It changes no memory, no trace and no morning's luck.
 - Its totals are the counts of the learners' helped, waiting, wrong and known moves.
-- `b` moves only the chosen teacher, and afterward no free spot for them would help more. Which of the spots that tie it picks is only tested.
+- `b` moves only the chosen teacher, and afterward no free spot for them would give more helped moves.
 
 When a teacher is sent back with `u`:
-- Between mornings or in a forecast, the chosen teacher goes to where they stood during the last morning, or before the first, to where they started, if that spot is free. If it isn't, or in a morning, a replay or a trace, nothing changes. That the help ignores the key is only tested.
+- Between mornings or in a forecast, the chosen teacher goes to where they stood during the last morning. Before the first morning, that's where they started.
+- Nothing changes if that spot is taken, or during a morning, a replay or a trace.
 - Only beginning a morning changes the spot that they go back to.
 - Nobody else moves, and no memory, trace or morning's luck changes.
 - The same teacher stays chosen, and the preview keeps its facing. A forecast follows at once, and stays on the same move.
 
-On the page that's handed over to be painted:
+In what the screen is given to draw (the drawing itself is only tested):
 - During a morning, a figure stays as it was until its owner starts. If a learner is moving, their model was already moving a tick earlier. Only someone who waits is marked as waiting, and only someone who is wrong as mistaken.
-- Each sight line joins a learner to their model. The spots that are lit are exactly those that the chosen person could see as the move began.
+- During a morning, each dotted line joins a learner to their model. The spots that are lit are exactly those that the chosen person could see as the move began.
 - In a forecast, everyone faces as they would when the move begins, just those who would wait or be wrong are marked so, each line joins a learner to their model, and the chart has each learner's outcome for each move.
 - After a morning, the viewer is told that everyone knows the whole routine by heart exactly when every learner is sure of every move and has it right.
-- The list of mistakes has every one that was made on the last morning or is remembered, just once and under its own origin, and no other.
+- The list of mistakes has every one that was made on the last morning or is remembered, just once and under whoever first made it, and no other.
 - A trace picks out whoever first made the mistake, and marks those who have it. It has a line wherever the mistake passed between two people on its way to them, and nowhere else.
-- In a trace, the maker and everyone on a line face as they really did when that move began, on the latest morning that the trace gives them. If they caught the mistake then, the person they caught it from is in front of them. Everyone else faces as the routine says.
+- In a trace, the maker and everyone on a line face as they really did when that move began, on the latest morning that the trace gives them. If they caught the mistake then, the person they caught it from is in front of them. Everyone else faces as the routine says. The teachers are shown where they stand now, so one may be on a line that was clear at the time.
 
 ## What's only tested
-- Painting a page, and choosing which page or which mistake to show. Tests read the cells of an 80 by 24 screen, to see who moves on each tick of a morning, which spots are lit, whom a trace picks out and joins, and which way their heads point. Others paint packed crowds at a range of sizes, to see that nobody is painted over and that every line shows.
-- The rest of the words, the colors, the chart of memories, which pose or step a figure makes, which way the routine has people face in a trace, and the preview between mornings.
+- Drawing the screen, and choosing which screen or which mistake to show. Tests read the cells of an 80 by 24 screen, to see who moves on each tick of a morning, which spots are lit, whom a trace picks out and joins, and which way their heads point. Others draw packed crowds at a range of sizes, to see that nobody is drawn over and that every line shows.
+- All of the words and numbers on the screen, except for saying that everyone knows the routine. So a mistake's history and a forecast's totals are proved right, but printing them is only tested.
+- The colors, the chart of memories, which pose or step a figure makes, which way the routine has people face in a trace, and the preview between mornings.
 - Which move a forecast opens on, who is lost at a turn, and how ties for the best spot are broken. The best spot is compared with a plain ranking of them all.
-- That each key does what the screen says. Every printable key, the arrows, Tab, Enter and Escape are tried on each screen, and the speeds are timed.
+- That each key does what the screen says, and that `u` and the other keys leave the park alone while the help is open. Every printable key, the arrows, Tab, Enter and Escape are tried on each screen, and the speeds are timed.
 - How far off the line of sight a body still blocks it. That's compared with a ruler for every three spots on the lawn.
 - How distance slows a learner down, and how likely a slip is.
 - Inventing the routine, where the learners stand, and what they remember at first, apart from its having no mistakes.
 - That a group left alone learns some mistakes, in 5 parks, and that a patient viewer can teach it the whole routine, in 20.
 
-The proofs are about calls that return. Indexes and arithmetic that the compiler couldn't prove safe are checked as the program runs.
+The proofs don't rule out a crash or a hang. Indexes and arithmetic that the compiler couldn't prove safe are checked as the program runs.
