@@ -58,6 +58,8 @@ pub fn Viewer.words(edit self, keys: Str = "") -> List<Text> {
   @press(keys).lines()[20..23].filter(line => not line.is_blank()).map(line => "{line}")
 }
 
+pub fn Viewer.heading(edit self, keys: Str = "") -> Text { @press(keys).cut_text("  ").0 }
+
 pub fn Viewer.caption(edit self, keys: Str = "") -> Text { @press(keys).lines()[1] }
 
 pub fn Viewer.spot_of(self, name: Str) -> Spot { @app.park.formation.spots[named(name)] }

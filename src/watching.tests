@@ -1,5 +1,5 @@
 import ./lawn { Facing }
-import ./viewer { Viewer, down, right }
+import ./viewer { Viewer, down, left, right }
 
 fn standing(person: Person, facing: Facing) -> List<Text> {
   head = match facing {
@@ -104,4 +104,29 @@ test "a teacher isn't hidden by a learner who steps the wrong way" {
   var viewer = Viewer(4, (80, each(23, 24)))
   text = viewer.press("  " + right.repeat(3))
   expect text.contains("<O>") and text.contains("<H>")
+}
+
+test "a morning that plays to its end stays there until Enter, however often Space is pressed" {
+  var viewer = Viewer(9)
+  _ = viewer.press(" ")
+  screen = viewer.wait(60s)
+  expect viewer.press(" ") == screen and viewer.press("  ") == screen
+  expect viewer.heading() == "Morning 1, over"
+  expect viewer.caption() == "Move 13 of 13: Knead the Cloud"
+  expect viewer.words(down) == ["Mei knows the routine by heart."]
+  expect viewer.heading() == "Morning 1, over"
+  expect viewer.heading("\r") == "Before morning 2"
+  expect viewer.words()[0]
+    == "That morning had 46 waits and 10 wrong moves. The routine is 0% learned."
+}
+
+test "at the end of a replay, an arrow pauses it and moves no teacher, and Space plays on" {
+  var viewer = Viewer(9)
+  _ = viewer.press(" \rr")
+  ending = viewer.wait(60s)
+  expect viewer.heading(" {left}") == "Morning 1, paused"
+  expect viewer.caption() == "Move 12 of 13: Turn to the pond"
+  expect viewer.heading(" ") == "Morning 1"
+  expect viewer.wait(10s) == ending and viewer.heading() == "Morning 1, over"
+  expect viewer.heading("\r") == "Before morning 2" and viewer.place_of("Mei") == (3, 1)
 }
