@@ -9,6 +9,12 @@ import ./watching
 
 // This runs again after every key or timer, so the state changes only inside a handler.
 pub fn show(edit app: App) {
+  // A morning stays on the screen until Enter, so a key that's meant for it can't begin another.
+  claim if old app.mode is :watching(_) {
+    app.park.mornings_done == old app.park.mornings_done
+      and (app.mode is :watching(_) or ui.is_pressed(key: :enter) returned true)
+  }
+
   match app.mode {
     :arranging => arranging.handle_keys(edit app)
     :forecasting(_) => forecasting.handle_keys(edit app)

@@ -13,6 +13,11 @@ import ./scene { Scene }
 import ./story
 
 pub fn handle_keys(edit app: App) {
+  claim app.park.mornings_done == old app.park.mornings_done
+  claim if old app.mode is :watching(_) {
+    app.mode is :watching(_) or ui.is_pressed(key: :enter) returned true
+  }
+
   if ui.is_pressed(:char(' ')) { app.pause_or_resume() }
   if ui.is_pressed(:down) or ui.is_pressed(:tab) { app.watch_next() }
   if ui.is_pressed(:up) { app.watch_previous() }
