@@ -18,6 +18,7 @@
 12. After `b`, no free spot for that teacher would help more.
 13. `u` moves nobody but the chosen teacher.
 14. `u` changes no memory, no trace and no morning's luck.
+15. Once a morning or a replay is showing, no other morning begins before Enter is pressed.
 
 ## Other rules that a user would notice
 - The routine has 13 moves and goes once around, by quarter turns. A step goes out and comes back, so it doesn't change who sees whom.
@@ -42,6 +43,7 @@
 - A teacher who is moved skips over taken spots, and stops at the edge.
 - Between mornings or in a forecast, `u` sends the chosen teacher to where they stood during the last morning, or before the first, to where they started. Only beginning a morning changes that spot, so a second `u` does nothing.
 - After `u`, the same teacher is chosen, the preview keeps its facing, and a forecast stays on the same move.
+- When a morning is over, ↑, ↓, Tab, `+` and `-` work as in a pause, and leave it over. → pauses it on the last move.
 - Skipping, replaying or changing the speed never changes what's learned.
 - The preview between mornings shows a move that no learner remembers, whatever they really know.
 - A forecast counts as between mornings, so the teachers can be moved in it, and they stay where they were put.

@@ -14,12 +14,14 @@ It looks best at 80 by 24 or larger. Nothing is saved.
 | arrows | move a teacher | ← → | go to another move |
 | Tab | pick another teacher | ↑ ↓ | see through someone's eyes |
 | u | send the teacher back | + - | change the speed |
-| t | turn the group, to see who could follow | Enter | skip to the end |
+| t | turn the group, to see who could follow | Enter | skip the rest, or go on once it's over |
 | f | forecast the next morning | | |
 | m | trace the mistakes | | |
 | r | replay the last morning | | |
 
 `?` shows help, and `q` quits.
+
+A morning or a replay that plays to its end stays on its last picture, headed "over", until you press Enter. Space does nothing there, and ← and → go back into it, paused.
 
 Between mornings or in a forecast, `u` sends the chosen teacher back to where they stood during the last morning, or before the first, to where they started. One press takes back all of their moves since then, and leaves the other teachers alone. If another teacher is standing on that spot, nothing happens, so move that one first.
 
@@ -67,6 +69,7 @@ Over any number of mornings:
 - Nobody is sure of a wrong move without having copied it wrong on at least four mornings. Misreading a model counts as copying it wrong.
 - Every mistake that's made or remembered has a true history: who first slipped and on which morning, and then each person who copied it from the one before, down to whoever has it now.
 - No two people have the same spot. The viewer moves only the teachers, and only between mornings. Nothing but beginning a morning changes what anyone knows.
+- Once a morning or a replay is showing, no other morning begins before Enter is pressed.
 
 In a forecast:
 - It goes by the same rules as a morning, from where people stand and what they remember now, and nobody in it makes a new slip.

@@ -184,15 +184,15 @@ pub fn App.watch_next(edit self) { @watched = Person.of((@watched else -1) + 1) 
 pub fn App.watch_previous(edit self) { @watched = Person.of((@watched else group.size) - 1) }
 
 pub fn App.is_playing(self) -> Bool {
-  @mode is :watching(playback) and not playback.is_paused and not @shows_help
+  @mode is :watching(playback) and playback.status is :playing and not @shows_help
 }
 
 pub fn App.advance(edit self) {
-  if edit @mode is :watching(playback) and not playback.advance() { @go_back() }
+  if edit @mode is :watching(playback) { playback.advance() }
 }
 
 pub fn App.pause_or_resume(edit self) {
-  if edit @mode is :watching(playback) { playback.is_paused = not playback.is_paused }
+  if edit @mode is :watching(playback) { playback.pause_or_resume() }
 }
 
 pub fn App.jump(edit self, moves: Int) {

@@ -78,7 +78,7 @@ test "a figure stands still until its start, and ends facing as the next move be
 test "everyone holds the move that they made, in the color of how late they were" {
   var park = Park(each(1..=3))
   var playback = Playback(park.practice()), mistakes = 0
-  playback.is_paused = true
+  playback.pause_or_resume()
   for count, move in park.routine {
     playback.jump(count - playback.count)
     for person, performer in playback.round().people {

@@ -107,7 +107,8 @@ test "b leaves a teacher whose spot ties, and a morning with no slips goes as fo
       == expected[count].people.map(person => person.facing)
   }
 
-  screen = viewer.wait(60s)
+  expect viewer.wait(60s).starts_with("Morning 9, over ")
+  screen = viewer.press("\r")
   expect screen.starts_with("Before morning 10 ")
   expect screen.contains("That morning had 10 waits and 4 wrong moves. The routine is 62% learned.")
 }
@@ -156,7 +157,7 @@ test "each move is drawn as a morning would show it, with heads as they were whe
     shown = viewer.shown()
     (screen, page) = (viewer.look(), describe(viewer.app, shown))
     var playback = Playback(shown.morning)
-    playback.is_paused = true
+    playback.pause_or_resume()
     playback.jump(shown.count)
     held = watching.describe(viewer.app, playback).scene
     for person, performer in playback.round().people {

@@ -23,7 +23,7 @@ const paragraphs: List<Text> = [
       b        put the teacher on the spot that gives the most helped moves
       A right move is "known" if it's sure already, and otherwise "helped".
     During a morning
-      space    pause, and enter skips to the end
+      space    pause, and enter skips the rest, or goes on once it's over
       ← →      go to another move
       ↑ ↓      see through someone's eyes
       + -      change the speed

@@ -20,10 +20,7 @@ fn facts(viewer: Viewer) -> List<Text> {
   screen: List<Text> = match app.mode {
     :arranging => ["between mornings"]
     :forecasting(shown) => ["forecast", "move {shown.count + 1}"]
-    :watching(playback) => [
-      if playback.is_paused { "paused" } else { "playing" },
-      "move {playback.count + 1}",
-    ]
+    :watching(playback) => ["{playback.status}", "move {playback.count + 1}"]
     :tracing(trace) => ["tracing", "mistake {trace.at + 1}"]
   }
 
@@ -45,8 +42,13 @@ fn facts(viewer: Viewer) -> List<Text> {
 
 // Tries every key on the screen that `path` leads to, and returns what each changes, if anything.
 fn effects(path: Str) -> Map<Text, Text> {
-  var start = Viewer(9), found = Map<Text, Text>()
+  var start = Viewer(9)
   _ = start.press(path)
+  effects_from(start)
+}
+
+fn effects_from(start: Viewer) -> Map<Text, Text> {
+  var found = Map<Text, Text>()
   before = facts(start)
   printable = List.filled_by(95, at => "{Char(u8(32 + at))}")
   for key in printable + [enter, tab, escape, up, down, left, right] {
@@ -127,6 +129,25 @@ test "during a morning, each key does what the screen says" {
   ])
 }
 
+test "once a morning is over, each key does what the screen says" {
+  var viewer = Viewer(9)
+  _ = viewer.press(to_playing + right.repeat(10))
+  expect viewer.wait(10s).lines()[23] == "←→ moves  ↑↓ people  +- speed  enter done  q quit"
+  expect effects_from(viewer) == Map.of_pairs([
+    (left, "paused, move 12"),
+    (right, "paused"),
+    (up, "following Mei"),
+    (down, "following Otto"),
+    (tab, "following Otto"),
+    ("+", "brisk speed"),
+    ("=", "brisk speed"),
+    ("-", "slow speed"),
+    (enter, "between mornings"),
+    ("?", "help"),
+    ("q", "quit"),
+  ])
+}
+
 test "in a trace, each key does what the screen says" {
   expect key_line(to_tracing) == "←→ mistakes  r replay this move  m back  q quit"
   expect effects(to_tracing) == Map.of_pairs([
@@ -168,7 +189,7 @@ test "the help gives each key its job" {
     b put the teacher on the spot that gives the most helped moves
     A right move is "known" if it's sure already, and otherwise "helped".
     During a morning
-    space pause, and enter skips to the end
+    space pause, and enter skips the rest, or goes on once it's over
     ← → go to another move
     ↑ ↓ see through someone's eyes
     + - change the speed
@@ -202,7 +223,7 @@ test "the preview, the teachers and the mistakes each go around in a ring" {
 test "plus and minus go through the speeds one at a time, and stop at the ends" {
   var viewer = Viewer(9)
   _ = viewer.press(" ")
-  headings = "--++++---".char_list().map(key => "{viewer.press("{key}").cut_text("  ").0}")
+  headings = "--++++---".char_list().map(key => viewer.heading("{key}"))
   expect headings == [
     "Morning 1, half speed",
     "Morning 1, half speed",
@@ -220,7 +241,9 @@ test "plus and minus go through the speeds one at a time, and stop at the ends" 
 fn move_times(keys: Str, moves: Size, step: Duration) -> List<Duration> {
   var viewer = Viewer(9), times = List<Duration>.filled(moves, 0s)
   _ = viewer.press(" {keys}")
-  while viewer.app.mode is :watching(playback) and playback.count < moves {
+  while viewer.app.mode is :watching(playback)
+      and playback.status is :playing
+      and playback.count < moves {
     times[playback.count] += step
     viewer.session.advance(step)
     _ = viewer.press("")

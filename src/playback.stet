@@ -93,11 +93,14 @@ pub table Speed.slower(self) -> Speed {
   :racing          => :brisk
 }
 
+// A morning that has played to its end is `over`, and stays on its last tick.
+pub type Status = playing | paused | over
+
 pub type Playback {
   pub readonly morning: Morning,
   pub readonly count: Count = 0,
   pub readonly tick: Size = 0,
-  pub is_paused: Bool = false,
+  pub readonly status: Status = :playing,
 }
 
 pub fn Playback.new(take morning: Morning) -> Playback { Playback { morning } }
@@ -111,31 +114,39 @@ pub fn Playback.fraction(self) -> F64 {
   (F64(@count) + F64(@tick) / F64(@ticks_in_round())) / F64(routine.length)
 }
 
-// Returns false if the morning is over.
-pub fn Playback.advance(edit self) -> Bool {
+pub fn Playback.advance(edit self) {
   // No tick is skipped, and no move is cut short.
   claim @morning == old @morning
-  claim (result and @count == old @count and @tick == old @tick + 1)
+  claim (@status == old @status and @count == old @count and @tick == old @tick + 1)
     or (is_over((old self).round(), old @tick)
-      and if result {
-        @count == old @count + 1 and @tick == 0
+      and if old @count < routine.length - 1 {
+        @status == old @status and @count == old @count + 1 and @tick == 0
       } else {
-        @count == routine.length - 1
+        @status is :over and @count == old @count and @tick == old @tick
       })
 
   if @tick + 1 < @ticks_in_round() {
     @tick += 1
-  } else {
-    @count = Count.of(@count + 1) else return false
+  } else if Count.of(@count + 1) is some(next) {
+    @count = next
     @tick = 0
+  } else {
+    @status = :over
   }
+}
 
-  true
+pub fn Playback.pause_or_resume(edit self) {
+  match @status {
+    :playing => @status = :paused
+    :paused => @status = :playing
+    :over => {}
+  }
 }
 
 // Goes forward or back by some moves, if the routine has that many. While paused, it goes to the
 // moment when everyone is holding the move, since there's nothing to see at its start.
 pub fn Playback.jump(edit self, moves: Int) {
+  if @status is :over { @status = :paused }
   @count = Count.of(@count + moves) else @count
-  @tick = if @is_paused { release_tick(@round()) - 1 } else { 0 }
+  @tick = if @status is :paused { release_tick(@round()) - 1 } else { 0 }
 }

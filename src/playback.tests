@@ -9,12 +9,12 @@ fn first_morning(seed: Int = 1) -> Playback {
 test "everyone who moves goes through every phase in order, before the next move" {
   var playback = first_morning(each(1..=3))
   var seen = List.filled(routine.length, List.filled(group.size, List<Phase>()))
-  loop {
+  while playback.status is :playing {
     for person in 0..group.size {
       seen[playback.count][person].push(phase(playback.round(), person, playback.tick))
     }
 
-    if not playback.advance() { break }
+    playback.advance()
   }
 
   for count, round in playback.morning {
@@ -40,7 +40,7 @@ test "jumping stops at the ends of the routine" {
 
 test "a jump while paused shows everyone holding the move" {
   var playback = first_morning()
-  playback.is_paused = true
+  playback.pause_or_resume()
   playback.jump(each(0..routine.length))
   for person, action in playback.round().actions {
     expect phase(playback.round(), person, playback.tick)

@@ -47,8 +47,8 @@ test "u leaves the other teachers where they were put" {
 test "a morning changes the spot, watched or skipped, and a replay or a forecast doesn't" {
   var viewer = Viewer(9)
   _ = viewer.press("{left}{left}" + each(" ", "f "))
-  screen = if each(true, false) { viewer.press("\r") } else { viewer.wait(60s) }
-  expect screen.starts_with("Before morning 2 ")
+  if each(true, false) { expect viewer.wait(60s).starts_with("Morning 1, over ") }
+  expect viewer.heading("\r") == "Before morning 2"
   expect viewer.mei("{down}{down}") == (1, 3)
   expect viewer.mei("r\rffu") == (1, 1)
 }

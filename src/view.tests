@@ -61,11 +61,12 @@ test "a forecast's chart has all of the learners or isn't there" {
   expect screen.contains("Lena +") == (columns >= 69 and rows >= 21)
 }
 
-test "a morning plays to its end, and then the teachers can be moved again" {
+test "a morning plays to its end, and after Enter the teachers can be moved again" {
   var viewer = Viewer()
   expect viewer.press(" ").contains("Move 1 of 13")
   expect viewer.wait(3s).contains("Move 2 of 13")
-  expect viewer.wait(50s).contains("Before morning 2")
+  expect viewer.wait(50s).contains("Morning 1, over")
+  expect viewer.press("\r").contains("Before morning 2")
 }
 
 test "a paused morning stands still, and the arrows go through its moves" {

@@ -6,7 +6,7 @@ import ./figures
 import ./group { Person }
 import ./lawn { Spot }
 import ./page { Page }
-import ./playback { Playback }
+import ./playback { Playback, Status }
 import ./round { Round, has_view_of }
 import ./routine
 import ./scene { Scene }
@@ -46,7 +46,12 @@ pub fn describe(app: App, playback: Playback) -> Page {
 
   round = playback.round()
   move = app.park.routine[playback.count]
-  pace = if playback.is_paused { "paused" } else { app.speed.title }
+  pace = match playback.status {
+    :playing => app.speed.title
+    :paused => "paused"
+    :over => "over"
+  }
+
   Page {
     heading: if pace.is_empty() {
       "Morning {round.morning}"
@@ -69,13 +74,16 @@ pub fn describe(app: App, playback: Playback) -> Page {
       some(person) => story.of_person(round, move, person)
       none => story.of_group(round, move, playback.tick)
     },
-    keys: [
-      ("space", if playback.is_paused { "play" } else { "pause" }),
-      ("←→", "moves"),
-      ("↑↓", "people"),
-      ("+-", "speed"),
-      ("enter", "skip"),
-    ],
+    keys: keys(playback.status),
+  }
+}
+
+fn keys(status: Status) -> List<(Text, Text)> {
+  browsing: List<(Text, Text)> = [("←→", "moves"), ("↑↓", "people"), ("+-", "speed")]
+  match status {
+    :playing => [("space", "pause")] + browsing + [("enter", "skip")]
+    :paused => [("space", "play")] + browsing + [("enter", "skip")]
+    :over => browsing + [("enter", "done")]
   }
 }
 

@@ -17,7 +17,7 @@ test "on the screen, everyone stands still until their start, which is after the
   var viewer = Viewer(each(1, 2))
   _ = viewer.press(" \r ")
   var has_moved = List.filled(routine.length, Set<Size>()), copies = 0
-  while copy viewer.app.mode is :watching(playback) {
+  while copy viewer.app.mode is :watching(playback) and playback.status is :playing {
     (screen, round, had_moved) = (viewer.look(), playback.round(), copy has_moved[playback.count])
     for person, performer in round.people {
       action = round.actions[person]
@@ -85,7 +85,7 @@ test "each move's page says who is copying whom, and who first made their mistak
 test "the story, the sight lines and the chart keep time with the figures" {
   var app = App(1)
   app.begin_morning()
-  while app.mode is :watching(playback) {
+  while app.mode is :watching(playback) and playback.status is :playing {
     (page, round) = (describe(app, playback), playback.round())
     move = app.park.routine[playback.count]
     expect page.story == story.of_group(round, move, playback.tick)
