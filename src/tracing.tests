@@ -1,6 +1,6 @@
 import ./lawn { Facing }
 import ./park { Morning }
-import ./viewer { Viewer, chest, named, right }
+import ./viewer { Viewer, chest, down, named, right }
 
 // Whether a cell is on the straight line between two people, give or take one.
 fn is_between(cell: (Int, Int), from: Spot, to: Spot) -> Bool {
@@ -222,4 +222,26 @@ test "each trace's caption agrees with the replay of its move, on what was due a
     expect replay.contains("Mistake: {done}, from ")
     _ = viewer.press("\r")
   }
+}
+
+// How many figures are on the lawn.
+fn count_heads(screen: Str) -> Int {
+  screen.lines()[2..19]
+    .sum(line => line.char_list().first_items(60).count(glyph => "▲►▼◄".contains("{glyph}")))
+}
+
+test "a trace shows only the learners, so no line runs through a teacher who has moved since" {
+  var viewer = Viewer(9), unmoved = Viewer(9)
+  screen = viewer.press(" \r".repeat(8) + "\t{down}m")
+  expect viewer.words()[0] == "First made by Cleo on morning 1 → Gus → Hana"
+  expect count_heads(screen) == 12
+  _ = unmoved.press(" \r".repeat(8) + "m")
+  expect viewer.look() == unmoved.look()
+
+  hops = [("Cleo", "Ada"), ("Cleo", "Bo"), ("Cleo", "Gus"), ("Gus", "Hana")]
+  expect family_tree(viewer.app, viewer.app.mistakes()[0]).threads
+      .map(thread => (thread.from, thread.to))
+    == hops.map(((from, to)) => (viewer.spot_of(from), viewer.spot_of(to)))
+
+  expect count_heads(viewer.press("m")) == 15 and viewer.place_of("Noor") == (5, 3)
 }
