@@ -27,6 +27,7 @@ pub fn describe(app: App, trace: Trace) -> Page {
   claim shows_spread(result.scene, trace.entry(), app.park.formation.spots)
   claim shows_how_they_faced(result.scene, trace.entry(), app.park)
   claim shows_models_in_front(result.scene, trace.entry())
+  claim shows_nobody_in_the_way(result.scene)
   claim result.chart.person == trace.entry().origin.person
 
   proof trace_has_true_facings(app, trace)
@@ -96,6 +97,13 @@ spec fn shows_models_in_front(scene: Scene, entry: Entry) -> Bool {
   }
 }
 
+// Nobody seems to have copied through someone else.
+spec fn shows_nobody_in_the_way(scene: Scene) -> Bool {
+  every thread in scene.threads {
+    every figure in scene.figures { not lawn.is_in_the_way(thread.to, thread.from, figure.spot) }
+  }
+}
+
 // Each of a trace's histories is one that somebody really has, so its facings are true.
 proof fn trace_has_true_facings(app: App, trace: Trace) {
   require app.mode == :tracing(trace)
@@ -121,6 +129,7 @@ fn family_tree(app: App, entry: Entry) -> Scene {
   claim shows_spread(result, entry, app.park.formation.spots)
   claim shows_how_they_faced(result, entry, app.park)
   claim shows_models_in_front(result, entry)
+  claim shows_nobody_in_the_way(result)
 
   spots = app.park.formation.spots
   usual_facing = routine.facing_before(app.park.routine, entry.count)
