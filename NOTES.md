@@ -19,6 +19,7 @@
 13. `u` moves nobody but the chosen teacher.
 14. `u` changes no memory, no trace and no morning's luck.
 15. Once a morning or a replay is showing, no other morning begins before Enter is pressed.
+16. In a trace, nobody who is shown stands in the way of a line.
 
 ## Other rules that a user would notice
 - The routine has 13 moves and goes once around, by quarter turns. A step goes out and comes back, so it doesn't change who sees whom.

@@ -27,7 +27,7 @@ Between mornings or in a forecast, `u` sends the chosen teacher back to where th
 
 A head points the way that its owner faces, and the teachers wear white. Colors run from green through yellow to orange as people get later. A blue `?` is waiting, and a pink `!` is making a mistake. Dotted lines show who copies whom, and the chart shows what each learner remembers of each move.
 
-A trace shows the maker, and everyone on its lines, facing as they did when the move began, on the morning when they made or caught the mistake. If it gives someone several mornings, the latest counts, so an older line can seem to come from behind them.
+A trace shows the twelve learners, and no teachers. The maker, and everyone on its lines, face as they did when the move began, on the morning when they made or caught the mistake. If it gives someone several mornings, the latest counts, so an older line can seem to come from behind them.
 
 To start, watch one morning, and see what happens when the group turns its back on the pond. Then send a teacher to the gate.
 
@@ -91,8 +91,9 @@ In what the screen is given to draw (the drawing itself is only tested):
 - In a forecast, everyone faces as they would when the move begins, just those who would wait or be wrong are marked so, each line joins a learner to their model, and the chart has each learner's outcome for each move.
 - After a morning, the viewer is told that everyone knows the whole routine by heart exactly when every learner is sure of every move and has it right.
 - The list of mistakes has every one that was made on the last morning or is remembered, just once and under whoever first made it, and no other.
+- A trace shows all of the learners and no teachers, and nobody in it is in the way of a line.
 - A trace picks out whoever first made the mistake, and marks those who have it. It has a line wherever the mistake passed between two people on its way to them, and nowhere else.
-- In a trace, the maker and everyone on a line face as they really did when that move began, on the latest morning that the trace gives them. If they caught the mistake then, the person they caught it from is in front of them. Everyone else faces as the routine says. The teachers are shown where they stand now, so one may be on a line that was clear at the time.
+- In a trace, the maker and everyone on a line face as they really did when that move began, on the latest morning that the trace gives them. If they caught the mistake then, the person they caught it from is in front of them. Everyone else faces as the routine says.
 
 ## What's only tested
 - Drawing the screen, and choosing which screen or which mistake to show. Tests read the cells of an 80 by 24 screen, to see who moves on each tick of a morning, which spots are lit, whom a trace picks out and joins, and which way their heads point. Others draw packed crowds at a range of sizes, to see that nobody is drawn over and that every line shows.

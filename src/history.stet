@@ -114,6 +114,49 @@ pub proof fn facings_are_true(
   claim has_true_facings(mistake, past, count, spots)
 }
 
+// Everyone in the history is a learner, and no learner stands between a copier and their model.
+pub spec fn has_clear_lines(mistake: Mistake, spots: [Spot]) -> Bool {
+  mistake.origin.person >= 3 and every at in 0..mistake.copiers.size {
+    is_clear_line(link_at(mistake, at).person, mistake.copiers[at].person, spots)
+  }
+}
+
+pub spec fn is_clear_line(model: Int, copier: Int, spots: [Spot]) -> Bool {
+  3 <= model < spots.size and 3 <= copier < spots.size and every learner in 3..spots.size {
+    not lawn.is_in_the_way(spots[copier], spots[model], spots[learner])
+  }
+}
+
+pub proof fn lines_are_clear(
+  mistake: Mistake,
+  person: Int,
+  past: [List<Round>],
+  count: Int,
+  spots: [Spot],
+) {
+  require is_traced(:wrong(mistake), person, past, count), is_same_group(past, spots)
+  claim has_clear_lines(mistake, spots) and person >= 3
+
+  prove every at in 0..mistake.copiers.size {
+    is_clear_line(link_at(mistake, at).person, mistake.copiers[at].person, spots)
+  } by {
+    line_is_clear(mistake.copiers[at], link_at(mistake, at), mistake.origin, past, count, spots)
+  }
+}
+
+// Nobody was in the way when it was copied, and only the teachers can have moved since.
+proof fn line_is_clear(
+  copier: Link,
+  giver: Link,
+  origin: Link,
+  past: [List<Round>],
+  count: Int,
+  spots: [Spot],
+) {
+  require copied(copier, giver, origin, past, count), is_same_group(past, spots)
+  claim is_clear_line(giver.person, copier.person, spots)
+}
+
 // Another morning makes no history false.
 proof fn stays_traced(
   known: Knowledge,

@@ -79,12 +79,15 @@ spec fn is_morning_traced(morning: [Round], past: [List<Round>]) -> Bool {
   }
 }
 
-pub spec fn has_true_facings(park: Park, mistake: Mistake, count: Int) -> Bool {
+// The history has the way that each person really faced, and the learners still stand so that each
+// could see the one before them.
+pub spec fn fits_the_lawn(park: Park, mistake: Mistake, count: Int) -> Bool {
   history.has_true_facings(mistake, park.past, count, park.formation.spots)
+    and history.has_clear_lines(mistake, park.formation.spots)
 }
 
-// Every mistake that's going around has the way that each person in its history really faced.
-pub proof fn facings_are_true(
+// That's so of every mistake that's going around, and only learners have one.
+pub proof fn mistakes_fit_the_lawn(
   park: Park,
   morning: Morning,
   count: Count,
@@ -93,9 +96,10 @@ pub proof fn facings_are_true(
 ) {
   require is_latest(park, morning)
   require has_mistake(park, morning, count, person, mistake)
-  claim has_true_facings(park, mistake, count)
+  claim fits_the_lawn(park, mistake, count) and person >= 3
 
   history.facings_are_true(mistake, person, park.past, count, park.formation.spots)
+  history.lines_are_clear(mistake, person, park.past, count, park.formation.spots)
 }
 
 // They made this mistake that morning, or remember it now.

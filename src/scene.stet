@@ -144,7 +144,10 @@ fn Scene.ground(self, layout: Layout, column: Int, row: Int) -> Color {
   if row >= layout.bottom() { return @lit((44, 40, 38), (74, 64, 52)) }
   if column < layout.left { return @lit((8, 24, 20), (12, 38, 24)) }
   spot = layout.spot_at(column, row) else return @lit((84, 48, 76), (176, 96, 48))
-  if @selected is some(person) and @figures[person].spot == spot { return :rgb(66, 84, 74) }
+  if @figures.any(figure => figure.spot == spot and @selected == figure.person) {
+    return :rgb(66, 84, 74)
+  }
+
   if @in_view.has(spot) { return :rgb(46, 68, 46) }
   @lit((20, 34, 32), (26, 48, 32))
 }

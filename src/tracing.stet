@@ -10,7 +10,7 @@ import ./ledger { Entry }
 import ./memory { Link }
 import ./page { Page }
 import ./palette
-import ./park { Park, facings_are_true, has_mistake, has_true_facings, was_facing }
+import ./park { Park, fits_the_lawn, has_mistake, mistakes_fit_the_lawn, was_facing }
 import ./routine
 import ./scene { Figure, Scene, Thread }
 import ./story
@@ -30,7 +30,7 @@ pub fn describe(app: App, trace: Trace) -> Page {
   claim shows_nobody_in_the_way(result.scene)
   claim result.chart.person == trace.entry().origin.person
 
-  proof trace_has_true_facings(app, trace)
+  proof trace_fits_the_lawn(app, trace)
   entry = trace.entry()
   move = app.park.routine[entry.count]
   longest =
@@ -48,16 +48,18 @@ pub fn describe(app: App, trace: Trace) -> Page {
   }
 }
 
-// Whoever first made the mistake is picked out, and those who have it now are marked. There's a
-// line wherever it passed from one person to another, and nowhere else.
+// Just the learners are shown. Whoever first made the mistake is picked out, and those who have it
+// now are marked. There's a line wherever it passed from one person to another, and nowhere else.
 spec fn shows_spread(scene: Scene, entry: Entry, spots: [Spot]) -> Bool {
   scene.selected == entry.origin.person
-    and scene.figures.size == group.size
-    and (every person in 0..group.size {
-      scene.figures[person].person == person
-        and scene.figures[person].spot == spots[person]
-        and scene.figures[person].is_mistaken == entry.carriers.has(person)
+    and scene.figures.size == group.size - 3
+    and (every person in 3..group.size {
+      figure_of(scene, person) is some(figure)
+        and figure.person == person
+        and figure.spot == spots[person]
+        and figure.is_mistaken == entry.carriers.has(person)
     })
+    and (every person in entry.carriers { figure_of(scene, person) is not none })
     and every from: Person {
       every to: Person {
         scene.threads.any(thread => thread.from == spots[from] and thread.to == spots[to])
@@ -67,21 +69,25 @@ spec fn shows_spread(scene: Scene, entry: Entry, spots: [Spot]) -> Bool {
     and every thread in scene.threads { spots.has(thread.from) and spots.has(thread.to) }
 }
 
-// Whoever is in the mistake's histories faces as they really did, on the last morning that those
-// give them. Everyone else faces as the routine says.
+spec fn figure_of(scene: Scene, learner: Int) -> Figure? { scene.figures.get(learner - 3) }
+
+// Whoever is in the mistake's histories is shown, and faces as they really did, on the last morning
+// that those give them. Everyone else faces as the routine says.
 spec fn shows_how_they_faced(scene: Scene, entry: Entry, park: Park) -> Bool {
   (every link: Link {
-    if ledger.is_last_link(entry.copies, link) {
-      link.person < group.size
-        and was_facing(park, link, entry.count, scene.figures[link.person].facing)
+    if ledger.has_link(entry.copies, link) { figure_of(scene, link.person) is not none }
+  }) and every figure in scene.figures { faces_as_they_did(figure, entry, park) }
+}
+
+spec fn faces_as_they_did(figure: Figure, entry: Entry, park: Park) -> Bool {
+  (every link: Link {
+    if link.person == figure.person and ledger.is_last_link(entry.copies, link) {
+      was_facing(park, link, entry.count, figure.facing)
     }
   })
-    and every person in 0..group.size {
-      scene.figures[person].facing == routine.facing_before(park.routine, entry.count)
-        or any link: Link {
-          link.person == person and ledger.has_link(entry.copies, link)
-        }
-    }
+    and (figure.facing == routine.facing_before(park.routine, entry.count) or any link: Link {
+      link.person == figure.person and ledger.has_link(entry.copies, link)
+    })
 }
 
 // Nobody seems to have last caught the mistake from someone who is behind or beside them.
@@ -89,8 +95,8 @@ spec fn shows_models_in_front(scene: Scene, entry: Entry) -> Bool {
   every mistake in entry.copies {
     every at in 0..mistake.copiers.size {
       if ledger.is_last_link(entry.copies, mistake.copiers[at]) {
-        scene.figures.get(mistake.copiers[at].person) is some(copier)
-          and scene.figures.get(history.link_at(mistake, at).person) is some(model)
+        figure_of(scene, mistake.copiers[at].person) is some(copier)
+          and figure_of(scene, history.link_at(mistake, at).person) is some(model)
           and lawn.is_in_front(copier.spot, copier.facing, model.spot)
       }
     }
@@ -104,48 +110,64 @@ spec fn shows_nobody_in_the_way(scene: Scene) -> Bool {
   }
 }
 
-// Each of a trace's histories is one that somebody really has, so its facings are true.
-proof fn trace_has_true_facings(app: App, trace: Trace) {
+// Each of a trace's histories is one that some learner really has.
+proof fn trace_fits_the_lawn(app: App, trace: Trace) {
   require app.mode == :tracing(trace)
 
   spec entry = trace.entry()
-  claim every mistake in entry.copies { has_true_facings(app.park, mistake, entry.count) }
+  claim every mistake in entry.copies { fits_the_lawn(app.park, mistake, entry.count) }
+  claim every person in entry.carriers { person >= 3 }
 
   if app.last_morning is some(morning) {
     prove every mistake in entry.copies {
       every person in entry.carriers {
         if has_mistake(app.park, morning, entry.count, person, mistake) {
-          has_true_facings(app.park, mistake, entry.count)
+          fits_the_lawn(app.park, mistake, entry.count) and person >= 3
         }
       }
     } by {
-      facings_are_true(app.park, morning, entry.count, person, mistake)
+      mistakes_fit_the_lawn(app.park, morning, entry.count, person, mistake)
     }
   }
 }
 
+// The teachers are left out, since they may have stood elsewhere each time that it was copied.
 fn family_tree(app: App, entry: Entry) -> Scene {
-  proved require every mistake in entry.copies { has_true_facings(app.park, mistake, entry.count) }
+  proved require every mistake in entry.copies { fits_the_lawn(app.park, mistake, entry.count) }
+  proved require every person in entry.carriers { person >= 3 }
   claim shows_spread(result, entry, app.park.formation.spots)
   claim shows_how_they_faced(result, entry, app.park)
   claim shows_models_in_front(result, entry)
   claim shows_nobody_in_the_way(result)
 
   spots = app.park.formation.spots
-  usual_facing = routine.facing_before(app.park.routine, entry.count)
-  wrong_move = app.park.routine[entry.count].mistaken()
+  hops = entry.hops()
+  prove every hop in hops { history.is_clear_line(hop.0, hop.1, spots) }
   Scene {
-    figures: List.filled_by(group.size, person => {
-      facing = entry.last_link(person)?.facing else usual_facing
-      figure = Figure { person, spot: spots[person], facing, color: palette.faint }
-      if not entry.carriers.has(person) { return figure }
-
-      // Even in a turn, the head shows whom they could see as the move began.
-      marked = Figure { ..figure, color: palette.mistake, is_mistaken: true }
-      Figure { ..figures.making(marked, wrong_move, :holding), facing }
+    figures: List.filled_by(
+      group.size - group.teacher_count,
+      at => traced_figure(app.park, entry, group.teacher_count + at),
+    ),
+    threads: hops.map(((from, to)) => Thread {
+      from: spots[from],
+      to: spots[to],
+      color: palette.mistake,
     }),
-    threads: entry.hops()
-      .map(((from, to)) => Thread { from: spots[from], to: spots[to], color: palette.mistake }),
     selected: entry.origin.person,
   }
+}
+
+fn traced_figure(park: Park, entry: Entry, person: Person) -> Figure {
+  proved require every mistake in entry.copies { fits_the_lawn(park, mistake, entry.count) }
+  claim result.person == person and result.spot == park.formation.spots[person]
+  claim result.is_mistaken == entry.carriers.has(person)
+  claim faces_as_they_did(result, entry, park)
+
+  facing = entry.last_link(person)?.facing else routine.facing_before(park.routine, entry.count)
+  figure = Figure { person, spot: park.formation.spots[person], facing, color: palette.faint }
+  if not entry.carriers.has(person) { return figure }
+
+  // Even in a turn, the head shows whom they could see as the move began.
+  marked = Figure { ..figure, color: palette.mistake, is_mistaken: true }
+  Figure { ..figures.making(marked, park.routine[entry.count].mistaken(), :holding), facing }
 }

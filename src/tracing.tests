@@ -93,10 +93,15 @@ test "the viewer can reach every mistake, however many are going around" {
   expect mistakes.size > 12
 }
 
-// The landmark that each person faces on the screen.
-fn landmarks_faced(edit viewer: Viewer) -> List<Text> {
+// The landmark that each learner faces on the screen.
+fn landmarks_faced(edit viewer: Viewer) -> Map<Person, Text> {
   (screen, spots) = (viewer.look(), viewer.app.park.formation.spots)
-  List.filled_by(group.size, person => "{screen.facing_of(person, spots[person]).landmark}")
+  var faced = Map<Person, Text>()
+  for learner in group.teacher_count..group.size {
+    faced[learner] = screen.facing_of(learner, spots[learner]).landmark
+  }
+
+  faced
 }
 
 // The landmark that someone really faced as a move began, on the last morning.
@@ -118,7 +123,7 @@ test "those who turned wrong are shown facing as they did before they turned" {
   text = viewer.press(" \rm")
   expect text.contains("Move 6: Turn to the pond instead of Turn to the gate")
   expect text.contains("First made by Bo on morning 1")
-  expect landmarks_faced(edit viewer) == List.filled(group.size, "sunrise")
+  expect landmarks_faced(edit viewer).values() == List.filled(12, "sunrise")
 
   screen = viewer.look()
   for person, spot in viewer.app.park.formation.spots {
@@ -158,14 +163,16 @@ test "a step in a trace is taken from the way that someone is shown facing" {
   expect screen.facing_of(bo, spots[bo]) == :south and screen.shift_of(bo, spots[bo]) == (-2, 0)
 }
 
-// Compares everyone in each trace with what really happened on `mornings`.
+// Compares the learners in each trace with what really happened on `mornings`.
 fn check_facings(edit viewer: Viewer, mornings: [Morning]) {
   (spots, moves) = (copy viewer.app.park.formation.spots, copy viewer.app.park.routine)
   _ = viewer.press("m")
   for entry in viewer.app.mistakes() {
     screen = viewer.look()
     links = entry.copies.flat_map(mistake => [mistake.origin] + mistake.copiers)
-    for person, spot in spots {
+    expect count_heads(viewer.press("")) == 12
+    for person in group.teacher_count..group.size {
+      spot = spots[person]
       shown = screen.facing_of(person, spot)
       latest = links.filter(link => link.person == person).map(link => link.morning).max() else {
         expect shown == routine.facing_before(moves, entry.count)
