@@ -252,3 +252,22 @@ test "a trace shows only the learners, so no line runs through a teacher who has
 
   expect count_heads(viewer.press("m")) == 15 and viewer.place_of("Noor") == (5, 3)
 }
+
+test "r isn't offered for a mistake that nobody made on the last morning, and does nothing" {
+  var viewer = Viewer(30)
+  screen = viewer.press(" \r \rm" + right.repeat(3))
+  expect viewer.heading() == "Mistake 4 of 7"
+  expect viewer.press("r") == screen
+  expect viewer.words()
+    == ["First made by Ada on morning 1", "Remembered now by Ada, but not in the replay"]
+  expect screen.lines()[23] == "←→ mistakes  m back  q quit"
+}
+
+test "r replays the same wrong turn from another maker, who did make it on the last morning" {
+  var viewer = Viewer(30)
+  expect viewer.heading(" \r \rm{right}") == "Mistake 2 of 7"
+  expect viewer.words()
+    == ["First made by Cleo on morning 2 → Ada", "Made or remembered now by Ada, Cleo"]
+  expect viewer.heading("r") == "Morning 2, paused" and viewer.caption().starts_with("Move 6 of 13")
+  expect viewer.words().has("Mistake: Turn to the pond, from Cleo on morning 2")
+}
