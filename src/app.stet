@@ -224,9 +224,30 @@ pub fn App.browse_mistakes(edit self, step: Int) {
 
 // Shows the last morning, paused at the move that's being traced.
 pub fn App.replay_mistake(edit self) {
+  claim if old @mode is :tracing(trace)
+      and @last_morning is some(morning)
+      and ledger.is_made_in(trace.entry(), morning) {
+    @mode is :watching(playback) and is_paused_on(playback, trace.entry())
+  } else {
+    identical(self, old self)
+  }
+
   :tracing(trace) = @mode else return
   count = trace.entry().count
   @replay()
   @pause_or_resume()
   @jump(count)
+}
+
+// It stands still at a moment when somebody has started to make this very mistake, and not
+// finished.
+spec fn is_paused_on(shown: Playback, entry: Entry) -> Bool {
+  shown.status is :paused
+    and shown.count == entry.count
+    and not playback.is_over(shown.round(), shown.tick)
+    and any action in shown.round().actions {
+      action is some(done)
+        and done.version.origin() == entry.origin
+        and done.cue.start <= shown.tick
+    }
 }

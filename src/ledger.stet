@@ -138,6 +138,13 @@ spec fn is_drawn_from(entry: Entry, all_seen: [Sighting]) -> Bool {
     }
 }
 
+// Somebody did that move wrong that morning, with a mistake that goes back to the same slip.
+pub spec fn is_made_in(entry: Entry, morning: Morning) -> Bool {
+  any action in morning[entry.count].actions {
+    action is some(done) and done.version is :wrong(mistake) and mistake.origin == entry.origin
+  }
+}
+
 // Each pair of a model and a learner that the mistake passed between.
 pub fn Entry.hops(self) -> List<(Person, Person)> {
   claim every from: Person {

@@ -1,6 +1,6 @@
 import ./lawn { Facing }
 import ./park { Morning }
-import ./viewer { Viewer, chest, down, named, right }
+import ./viewer { Viewer, chest, down, left, named, right }
 
 // Whether a cell is on the straight line between two people, give or take one.
 fn is_between(cell: (Int, Int), from: Spot, to: Spot) -> Bool {
@@ -270,4 +270,43 @@ test "r replays the same wrong turn from another maker, who did make it on the l
     == ["First made by Cleo on morning 2 → Ada", "Made or remembered now by Ada, Cleo"]
   expect viewer.heading("r") == "Morning 2, paused" and viewer.caption().starts_with("Move 6 of 13")
   expect viewer.words().has("Mistake: Turn to the pond, from Cleo on morning 2")
+}
+
+// Tries r in each trace, and returns how many of the mistakes aren't in the replay.
+fn check_replays(edit viewer: Viewer) -> Int {
+  var missing = 0
+  for at, entry in viewer.app.mistakes() {
+    // The replay that's opened between mornings tells whether the mistake is in it.
+    move = viewer.press("r {left}" + right.repeat(entry.count))
+    is_in_replay =
+      move.contains("{group.name(entry.origin.person)} on morning {entry.origin.morning}")
+    screen = viewer.press("\rm" + right.repeat(at))
+    names = entry.carriers.map(person => group.name(person)).join(", ")
+    expect screen.contains("r replay") == is_in_replay
+    if is_in_replay {
+      expect viewer.words()[1] == "Made or remembered now by {names}" and viewer.press("r") == move
+    } else {
+      expect viewer.words()[1] == "Remembered now by {names}, but not in the replay"
+      expect viewer.press("r") == screen
+      missing += 1
+    }
+
+    _ = viewer.press("\r")
+  }
+
+  missing
+}
+
+test "in every trace, r shows that very mistake, or else the screen says that it can't" {
+  set_time_limit(120s)
+  var missing = 0
+  for seed in 21..=30 {
+    var viewer = Viewer(seed, (200, 24))
+    for walk in [down, left, down] {
+      _ = viewer.press("{walk}{walk}\t \r")
+      missing += check_replays(edit viewer)
+    }
+  }
+
+  expect missing >= 5
 }
