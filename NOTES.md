@@ -1,6 +1,7 @@
 # Notes
 
 ## Open questions about the spec
+- Should `r` in a trace stop seeing through someone's eyes? Whoever was last chosen with ↑ or ↓ stays chosen, as in any replay. The lawn shows the traced mistake being made, but the words are about that person, who may have the same wrong move from another maker.
 - What should `u` do when another teacher now stands on the spot that it would go back to? The ticket doesn't say. Going there would break rule 7, and swapping them would break rule 13. So for now nothing happens, and `u` works again once the spot is free. Two teachers who have swapped spots need an arrow or `b` before either can go back.
 
 ## Rules that must always hold
@@ -20,6 +21,7 @@
 14. `u` changes no memory, no trace and no morning's luck.
 15. Once a morning or a replay is showing, no other morning begins before Enter is pressed.
 16. In a trace, nobody who is shown stands in the way of a line.
+17. `r` in a trace always shows somebody making that very mistake.
 
 ## Other rules that a user would notice
 - The routine has 13 moves and goes once around, by quarter turns. A step goes out and comes back, so it doesn't change who sees whom.

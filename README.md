@@ -29,6 +29,8 @@ A head points the way that its owner faces, and the teachers wear white. Colors 
 
 A trace shows the twelve learners, and no teachers. The maker, and everyone on its lines, face as they did when the move began, on the morning when they made or caught the mistake. If it gives someone several mornings, the latest counts, so an older line can seem to come from behind them.
 
+In a trace, `r` replays the move in which the mistake was made on the last morning. If it's only remembered, and nobody made it then, the trace says "but not in the replay", and `r` does nothing. The same wrong move from another maker, or from another morning's slip, is a different mistake.
+
 To start, watch one morning, and see what happens when the group turns its back on the pond. Then send a teacher to the gate.
 
 ## The forecast
@@ -94,6 +96,7 @@ In what the screen is given to draw (the drawing itself is only tested):
 - A trace shows all of the learners and no teachers, and nobody in it is in the way of a line.
 - A trace picks out whoever first made the mistake, and marks those who have it. It has a line wherever the mistake passed between two people on its way to them, and nowhere else.
 - In a trace, the maker and everyone on a line face as they really did when that move began, on the latest morning that the trace gives them. If they caught the mistake then, the person they caught it from is in front of them. Everyone else faces as the routine says.
+- `r` in a trace pauses the last morning while somebody is making that very mistake. If nobody made it that morning, nothing changes.
 
 ## What's only tested
 - Drawing the screen, and choosing which screen or which mistake to show. Tests read the cells of an 80 by 24 screen, to see who moves on each tick of a morning, which spots are lit, whom a trace picks out and joins, and which way their heads point. Others draw packed crowds at a range of sizes, to see that nobody is drawn over and that every line shows.

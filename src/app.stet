@@ -222,7 +222,13 @@ pub fn App.browse_mistakes(edit self, step: Int) {
   if edit @mode is :tracing(trace) { trace.at = (trace.at + step).floor_mod(trace.entries.size) }
 }
 
-// Shows the last morning, paused at the move that's being traced.
+// A mistake may be remembered, though nobody made it on the last morning.
+pub fn App.is_in_replay(self, entry: Entry) -> Bool {
+  morning = @last_morning else return false
+  morning[entry.count].actions.any(action => action?.version.origin() == entry.origin)
+}
+
+// Shows the last morning, paused at the move that's being traced, if the mistake was made in it.
 pub fn App.replay_mistake(edit self) {
   claim if old @mode is :tracing(trace)
       and @last_morning is some(morning)
@@ -233,6 +239,7 @@ pub fn App.replay_mistake(edit self) {
   }
 
   :tracing(trace) = @mode else return
+  if not @is_in_replay(trace.entry()) { return }
   count = trace.entry().count
   @replay()
   @pause_or_resume()

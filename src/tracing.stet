@@ -35,6 +35,8 @@ pub fn describe(app: App, trace: Trace) -> Page {
   move = app.park.routine[entry.count]
   longest =
     entry.copies.max_by(mistake => mistake.copiers.size) else panic("an entry has a mistake")
+  names = story.list_names(entry.carriers.map(person => Size(person)))
+  is_in_replay = app.is_in_replay(entry)
   Page {
     heading: "Mistake {trace.at + 1} of {trace.entries.size}",
     caption: "Move {entry.count + 1}: {move.mistaken().title()} instead of {move.title()}",
@@ -42,9 +44,17 @@ pub fn describe(app: App, trace: Trace) -> Page {
     chart: Chart { ..Chart(app.park), count: entry.count, person: entry.origin.person },
     story: [
       "First made by {story.trail(longest)}",
-      "Made or remembered now by {story.list_names(entry.carriers.map(person => Size(person)))}",
+      if is_in_replay {
+        "Made or remembered now by {names}"
+      } else {
+        "Remembered now by {names}, but not in the replay"
+      },
     ],
-    keys: [("←→", "mistakes"), ("r", "replay this move"), ("m", "back")],
+    keys: if is_in_replay {
+      [("←→", "mistakes"), ("r", "replay this move"), ("m", "back")]
+    } else {
+      [("←→", "mistakes"), ("m", "back")]
+    },
   }
 }
 
