@@ -1,4 +1,5 @@
 // Helpers for the tests that type keys and read the screen.
+import colors { ColorSupport }
 import extra/term_ui as ui
 import extra/tui { Color, Frame, Style }
 import ./app { App }
@@ -74,9 +75,18 @@ data Cell { glyph: Char = ' ', style: Style = Style {} }
 // A screen of 80 by 24, on which each spot is 6 cells wide and 3 tall.
 pub type Screen { rows: List<List<Cell>> }
 
-pub fn Viewer.look(edit self) -> Screen {
+pub fn Viewer.look(edit self) -> Screen { Screen(@render()) }
+
+// What a terminal with these colors makes of the screen.
+pub fn Viewer.look_with(edit self, palette: ColorSupport) -> Screen {
+  var display = tui.Display.new(tui.Modes { palette }), terminal = tui.Pane.new(80, 24, 0)
+  _ = terminal.push(display.draw(@render()))
+  Screen(terminal.frame(0))
+}
+
+fn Screen.new(frame: Frame) -> Screen {
   Screen {
-    rows: @render().runs().map(runs => runs.flat_map(run => {
+    rows: frame.runs().map(runs => runs.flat_map(run => {
       run.text.char_list().map(glyph => Cell { glyph, style: run.style })
     })),
   }
@@ -149,4 +159,16 @@ pub fn Screen.dots(self) -> List<(Int, Int)> {
   }
 
   dots
+}
+
+// Those of the dots that are the color of the ground under them.
+pub fn Screen.hidden_dots(self) -> List<(Int, Int)> {
+  @dots().filter(
+    ((column, row)) => @rows[row][column].style.color == @rows[row][column].style.background
+  )
+}
+
+// The color of each square in the legend.
+pub fn Screen.legend(self) -> List<Color> {
+  @rows[19].filter(cell => cell.glyph == '■').map(cell => cell.style.color)
 }
