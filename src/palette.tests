@@ -1,3 +1,5 @@
+import colors { ColorSupport }
+import ./routine
 import ./viewer { Viewer, down, right }
 
 test hesitation {
@@ -10,9 +12,47 @@ test hesitation {
   none => :waiting
 }
 
-test "no two colors in the legend are alike" {
-  colors = Hesitation.all.map(level => level.color) + [mistake]
-  expect colors.all(color => colors.count(other => other == color) == 1)
+const color_terminals: List<ColorSupport> = [:ansi16, :ansi256, :true_color]
+
+test "on any terminal with color, no two colors in the legend are alike" {
+  var viewer = Viewer()
+  shown = viewer.look_with(each(color_terminals)).legend()
+  expect shown.size == 6 and shown.all(color => shown.count(other => other == color) == 1)
+}
+
+// How many dots are on the screen, none of which may be the color of its ground.
+fn count_visible_dots(edit viewer: Viewer, terminal: ColorSupport) -> Int {
+  screen = viewer.look_with(terminal)
+  expect screen.hidden_dots() == []
+  screen.dots().size
+}
+
+test "on any terminal with color, no line in a morning is the color of the ground under it" {
+  set_time_limit(120s)
+  var viewer = Viewer(9), dots = 0
+  terminal = each(color_terminals)
+  _ = viewer.press(" ")
+
+  // Each tick is seen through someone else's eyes, while the sun comes up.
+  while viewer.app.is_playing() {
+    viewer.app.advance()
+    viewer.app.watch_next()
+    dots += count_visible_dots(edit viewer, terminal)
+  }
+
+  expect dots > 10_000
+}
+
+test "on any terminal with color, every line shows in a preview, a forecast and a trace" {
+  var viewer = Viewer(9), dots = 0
+  (terminal, (open, next)) = (each(color_terminals), each(("", "t"), ("f", "."), ("m", right)))
+  _ = viewer.press(" \r{open}")
+  for _ in 0..routine.length {
+    _ = viewer.press(next)
+    dots += count_visible_dots(edit viewer, terminal)
+  }
+
+  expect dots > 100
 }
 
 test "with 16 colors, lateness runs from green through yellow to red" {
