@@ -58,5 +58,6 @@
 - If a teacher's own spot ties for the most helped moves, `b` leaves them there. Other ties go to the fewest wrong moves, then the row nearest the pond, then the column nearest the pines.
 - "Learned" is the share of the learners' moves that they're sure of and have right.
 - The words under the park get three rows, and end in "…" if they need more. A trace always names its maker.
+- With 16 colors or more, the legend's six colors all differ, and no dotted line is the color of the ground under it.
 - At 80 by 24, every screen's keys fit on the bottom row, and the help shows whole.
 - The chart needs 69 columns and 21 rows, and its whole key needs 24 rows. Below 49 columns or 19 rows, the program asks for more room.

@@ -6,7 +6,7 @@ A park of tai chi learners, in your terminal. Three people know the routine by h
     tmp/main        # a new routine and group
     tmp/main 3      # park 3, which always starts the same
 
-It looks best at 80 by 24 or larger. Nothing is saved.
+It looks best at 80 by 24 or larger. Lateness and lit spots need a terminal with color, and 16 colors are enough. Nothing is saved.
 
 | Between mornings | | During a morning | |
 |-|-|-|-|
@@ -101,7 +101,8 @@ In what the screen is given to draw (the drawing itself is only tested):
 ## What's only tested
 - Drawing the screen, and choosing which screen or which mistake to show. Tests read the cells of an 80 by 24 screen, to see who moves on each tick of a morning, which spots are lit, whom a trace picks out and joins, and which way their heads point. Others draw packed crowds at a range of sizes, to see that nobody is drawn over and that every line shows.
 - All of the words and numbers on the screen, except for saying that everyone knows the routine. So a mistake's history and a forecast's totals are proved right, but printing them is only tested.
-- The colors, the chart of memories, which pose or step a figure makes, which way the routine has people face in a trace, and the preview between mornings.
+- With 16, 256 or more colors, that the legend's six differ, and that no dotted line is the color of the ground under it.
+- The other colors, the chart of memories, which pose or step a figure makes, which way the routine has people face in a trace, and the preview between mornings.
 - Which move a forecast opens on, who is lost at a turn, and how ties for the best spot are broken. The best spot is compared with a plain ranking of them all.
 - That each key does what the screen says, and that `u` and the other keys leave the park alone while the help is open. Every printable key, the arrows, Tab, Enter and Escape are tried on each screen, and the speeds are timed.
 - How far off the line of sight a body still blocks it. That's compared with a ruler for every three spots on the lawn.

@@ -1,16 +1,17 @@
-// The colors that mean something.
+// The colors that mean something. A terminal with 16 shows the nearest that it has, so a small
+// change of shade can make two of them alike.
 import extra/tui { Color }
 
 pub const night: Color = :rgb(18, 18, 24)
 pub const ink: Color = :rgb(215, 215, 205)
 pub const faint: Color = :rgb(135, 140, 145)
-pub const faded: Color = :rgb(85, 100, 92)
+pub const faded: Color = :rgb(80, 104, 104)
 pub const teacher: Color = :rgb(255, 255, 255)
 pub const mistake: Color = :rgb(255, 110, 230)
 
 pub table Hesitation | color: Color        | title: Str {
   on_time            | :rgb(120, 235, 200) | "on time"
-  a_moment           | :rgb(185, 230, 110) | "a moment late"
+  a_moment           | :rgb(160, 230, 110) | "a moment late"
   unsure             | :rgb(255, 210, 80)  | "unsure"
   far_behind         | :rgb(255, 120, 70)  | "far behind"
   waiting            | :rgb(130, 160, 255) | "? waiting"
