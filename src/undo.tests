@@ -84,6 +84,26 @@ test "u does nothing while another teacher has the spot, and works once they lea
   expect viewer.mei("u") == (3, 1)
 }
 
+// These leave Mei chosen in park 9, with Noor on her spot.
+const taking_meis_spot = "{left}\t{left}{left}\t\t"
+const refusal = "Mei can't go back: Noor is on that spot."
+
+test "u says who has the spot, and says nothing to a teacher who goes back or is back" {
+  var viewer = Viewer(9)
+  expect viewer.caption("{taking_meis_spot}u") == refusal and viewer.mei() == (2, 1)
+  expect viewer.caption("\t").starts_with("Placing Noor.")
+  expect viewer.caption("u").starts_with("Placing Noor.") and viewer.place_of("Noor") == (5, 1)
+  expect viewer.caption("\t\tu").starts_with("Placing Mei.") and viewer.mei() == (3, 1)
+  expect viewer.caption("u").starts_with("Placing Mei.")
+}
+
+test "u says who has the spot in a forecast too, which stays as it was" {
+  var viewer = Viewer(9)
+  expect viewer.caption("{taking_meis_spot}fu") == refusal
+  expect viewer.words()[0] == "If nobody slips: 108 helped, 48 waiting, 0 wrong, 0 known."
+  expect viewer.caption(".") == "Placing Mei. Move 5 of 13: Hail the Ferry"
+}
+
 test "two teachers who have swapped spots can go back once one steps aside" {
   var viewer = Viewer(9)
   _ = viewer.press("{left}\t{left}{left}\t\t{right}{right}")
