@@ -1,4 +1,5 @@
 // u sends the chosen teacher back to where they last stood.
+import ./group { Person }
 import ./viewer { Viewer, down, left, right, up }
 
 // Skips through some mornings in park 9.
@@ -104,6 +105,22 @@ test "u says who has the spot in a forecast too, which stays as it was" {
   expect viewer.caption(".") == "Placing Mei. Move 5 of 13: Hail the Ferry"
 }
 
+fn refusal_of(teacher: Person, other: Person) -> Text {
+  "{group.name(teacher)} can't go back: {group.name(other)} is on that spot."
+}
+
+test "whoever takes whose spot, u names them both" {
+  var viewer = after_mornings(each(0, 1))
+  (teacher, tabs) = (each(0..3), each(1, 2))
+  (other, spot) = ((teacher + tabs) % 3, viewer.spot_of(group.name(teacher)))
+  _ = viewer.press(each("", "f") + "\t".repeat(teacher) + down + "\t".repeat(tabs))
+  while viewer.spot_of(group.name(other)) != spot {
+    _ = viewer.press(if other < teacher { right } else { left })
+  }
+
+  expect viewer.caption("\t".repeat(3 - tabs) + "u") == refusal_of(teacher, other)
+}
+
 test "two teachers who have swapped spots can go back once one steps aside" {
   var viewer = Viewer(9)
   _ = viewer.press("{left}\t{left}{left}\t\t{right}{right}")
@@ -133,7 +150,7 @@ const some_keys: List<Text> = [
 
 type KeyChoice = Int where 0 <= it < 16
 
-test "after any keys, u goes to the spot of the last morning if it may, and does nothing else" (
+test "after any keys, u goes to the spot of the last morning or says why not, and does no more" (
   seed: Int,
   choices: List<KeyChoice>,
 ) {
@@ -150,13 +167,17 @@ test "after any keys, u goes to the spot of the last morning if it may, and does
     var trial = Viewer { ..Viewer(), app }
     after = trial.press("u")
     var expected = copy app.park.formation.spots
-    if screen.contains("Placing ") and not expected.has(stood[app.teacher]) {
-      expected[app.teacher] = stood[app.teacher]
-    } else {
-      expect after == screen
+    var lines = screen.lines().map(line => "{line}")
+    if screen.contains("Placing ") {
+      match expected.find(stood[app.teacher]) {
+        none => expected[app.teacher] = stood[app.teacher]
+        some(other) if other != app.teacher => lines[1] = refusal_of(app.teacher, other)
+        else => {}
+      }
     }
 
     expect trial.app.park.formation.spots == expected
-    expect after.lines()[..2] == screen.lines()[..2]
+    expect after.lines()[..2].join("\n") == lines[..2].join("\n")
+    if expected == app.park.formation.spots { expect after.lines().join("\n") == lines.join("\n") }
   }
 }
