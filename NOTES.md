@@ -2,7 +2,6 @@
 
 ## Open questions about the spec
 - Should `r` in a trace stop seeing through someone's eyes? Whoever was last chosen with ↑ or ↓ stays chosen, as in any replay. The lawn shows the traced mistake being made, but the words are about that person, who may have the same wrong move from another maker.
-- What should `u` do when another teacher now stands on the spot that it would go back to? The ticket doesn't say. Going there would break rule 7, and swapping them would break rule 13. So for now nothing happens, and `u` works again once the spot is free. Two teachers who have swapped spots need an arrow or `b` before either can go back.
 
 ## Rules that must always hold
 1. A learner copies only someone who is in front of them, with nobody in the way.
@@ -22,6 +21,7 @@
 15. Once a morning or a replay is showing, no other morning begins before Enter is pressed.
 16. In a trace, nobody who is shown stands in the way of a line.
 17. `r` in a trace always shows somebody making that very mistake.
+18. If another teacher is on the spot that `u` would go back to, the chosen teacher stays put.
 
 ## Other rules that a user would notice
 - The routine has 13 moves and goes once around, by quarter turns. A step goes out and comes back, so it doesn't change who sees whom.
@@ -45,6 +45,8 @@
 - Four learners start with no memories. The other eight get hazy ones by chance, mostly of the turns, so in a rare park one of them has none either. Learners keep off the edges and never start three abreast, so a teacher can always be put close in front of any of them.
 - A teacher who is moved skips over taken spots, and stops at the edge.
 - Between mornings or in a forecast, `u` sends the chosen teacher to where they stood during the last morning, or before the first, to where they started. Only beginning a morning changes that spot, so a second `u` does nothing.
+- When `u` is refused, the line above the lawn reads as in "Mei can't go back: Noor is on that spot." It stays until another of that screen's keys is pressed. `?` counts, and so does a key with nothing to do, such as an arrow at the edge, or `r` before the first morning. A teacher who is already back gets no message.
+- Two teachers who have swapped spots need an arrow or `b` before either can go back.
 - After `u`, the same teacher is chosen, the preview keeps its facing, and a forecast stays on the same move.
 - When a morning is over, ↑, ↓, Tab, `+` and `-` work as in a pause, and leave it over. → pauses it on the last move.
 - Skipping, replaying or changing the speed never changes what's learned.

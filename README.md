@@ -23,7 +23,7 @@ It looks best at 80 by 24 or larger. Lateness and lit spots need a terminal with
 
 A morning or a replay that plays to its end stays on its last picture, headed "over", until you press Enter. Space does nothing there, and ← and → go back into it, paused.
 
-Between mornings or in a forecast, `u` sends the chosen teacher back to where they stood during the last morning, or before the first, to where they started. One press takes back all of their moves since then, and leaves the other teachers alone. If another teacher is standing on that spot, nothing happens, so move that one first.
+Between mornings or in a forecast, `u` sends the chosen teacher back to where they stood during the last morning, or before the first, to where they started. One press takes back all of their moves since then, and leaves the other teachers alone. If another teacher is standing on that spot, the teacher stays put, and the line above the lawn says who it is, so move that one first.
 
 A head points the way that its owner faces, and the teachers wear white. Colors run from green through yellow to orange as people get later. A blue `?` is waiting, and a pink `!` is making a mistake. Dotted lines show who copies whom, and the chart shows what each learner remembers of each move.
 
@@ -82,7 +82,8 @@ In a forecast:
 
 When a teacher is sent back with `u`:
 - Between mornings or in a forecast, the chosen teacher goes to where they stood during the last morning. Before the first morning, that's where they started.
-- Nothing changes if that spot is taken, or during a morning, a replay or a trace.
+- If someone else is on that spot, they're given as the reason, and nothing else changes. No reason is given for a teacher who goes back, or is back already.
+- Nothing changes during a morning, a replay or a trace.
 - Only beginning a morning changes the spot that they go back to.
 - Nobody else moves, and no memory, trace or morning's luck changes.
 - The same teacher stays chosen, and the preview keeps its facing. A forecast follows at once, and stays on the same move.
@@ -104,7 +105,7 @@ In what the screen is given to draw (the drawing itself is only tested):
 - With 16, 256 or more colors, that the legend's six differ, and that no dotted line is the color of the ground under it.
 - The other colors, the chart of memories, which pose or step a figure makes, which way the routine has people face in a trace, and the preview between mornings.
 - Which move a forecast opens on, who is lost at a turn, and how ties for the best spot are broken. The best spot is compared with a plain ranking of them all.
-- That each key does what the screen says, and that `u` and the other keys leave the park alone while the help is open. Every printable key, the arrows, Tab, Enter and Escape are tried on each screen, and the speeds are timed.
+- That each key does what the screen says, which keys take away the "can't go back" message, and that `u` and the other keys leave the park alone while the help is open. Every printable key, the arrows, Tab, Enter and Escape are tried on each screen, and the speeds are timed.
 - How far off the line of sight a body still blocks it. That's compared with a ruler for every three spots on the lawn.
 - How distance slows a learner down, and how likely a slip is.
 - Inventing the routine, where the learners stand, and what they remember at first, apart from its having no mistakes.

@@ -32,6 +32,7 @@ pub type App {
   pub readonly teacher: Teacher = 0,                      // the one that the arrows move
   pub readonly preview: Facing = routine.opening_facing,  // how the group faces between mornings
   pub readonly watched: Person? = none,                   // whose story is told during a morning
+  pub blocker: Person? = none,                            // who just kept a teacher from going back
   pub speed: Speed = :normal,
   pub shows_help: Bool = false,
 }
@@ -111,7 +112,14 @@ pub fn App.send_teacher_back(edit self) {
       and not (old @park).formation.spots.has(stood) {
     @park.formation.spots[@teacher] == stood
   } else {
-    identical(self, old self)
+    identical(self, App { ..old self, blocker: @blocker })
+  }
+
+  // Afterward, either the teacher is on that spot, or whoever else has it is named.
+  claim if old @mode is :arranging | :forecasting(_) {
+    @blocker != @teacher and @park.formation.spots[@blocker else @teacher] == stood
+  } else {
+    @blocker == old @blocker
   }
 
   // The same screen shows, and a forecast stays on its move.
@@ -122,7 +130,9 @@ pub fn App.send_teacher_back(edit self) {
 
   if @mode is not :arranging | :forecasting(_) { return }
   spot = @last_formation.spots[@teacher]
-  if @park.formation.spots.has(spot) { return }
+  occupant = @park.formation.spots.find(spot)
+  @blocker = if occupant is some(other) and other != @teacher { other } else { none }
+  if occupant is not none { return }
   @park.place_teacher(@teacher, spot)
   @mode.refresh(@park, @teacher)
 }

@@ -13,22 +13,35 @@ import ./scene { Figure, Scene }
 
 const arrows: [(Key, Facing); 4] = [(:up, :north), (:right, :east), (:down, :south), (:left, :west)]
 
+// Any of a screen's keys takes away the refusal, even if it does nothing else.
+pub fn is_pressed(edit app: App, key: Key) -> Bool {
+  if not ui.is_pressed(key) { return false }
+  app.blocker = none
+  true
+}
+
+// Why the chosen teacher couldn't go back, if that has just happened.
+pub fn refusal(app: App) -> Text? {
+  other = try app.blocker
+  "{group.name(app.teacher)} can't go back: {group.name(other)} is on that spot."
+}
+
 pub fn handle_placing_keys(edit app: App) {
   for (key, toward) in arrows {
-    if ui.is_pressed(key) { app.move_teacher(toward) }
+    if is_pressed(edit app, key) { app.move_teacher(toward) }
   }
 
-  if ui.is_pressed(:tab) { app.next_teacher() }
-  if ui.is_pressed(:char('u')) { app.send_teacher_back() }
+  if is_pressed(edit app, :tab) { app.next_teacher() }
+  if is_pressed(edit app, :char('u')) { app.send_teacher_back() }
 }
 
 pub fn handle_keys(edit app: App) {
   handle_placing_keys(edit app)
-  if ui.is_pressed(:char('t')) { app.turn_preview() }
-  if ui.is_pressed(:char('f')) { app.open_forecast() }
-  if ui.is_pressed(:char('r')) { app.replay() }
-  if ui.is_pressed(:char('m')) { app.trace_mistakes() }
-  if ui.is_pressed(:char(' ')) { app.begin_morning() }
+  if is_pressed(edit app, :char('t')) { app.turn_preview() }
+  if is_pressed(edit app, :char('f')) { app.open_forecast() }
+  if is_pressed(edit app, :char('r')) { app.replay() }
+  if is_pressed(edit app, :char('m')) { app.trace_mistakes() }
+  if is_pressed(edit app, :char(' ')) { app.begin_morning() }
 }
 
 pub fn describe(app: App) -> Page {
@@ -48,8 +61,11 @@ pub fn describe(app: App) -> Page {
 
   Page {
     heading: "Before morning {app.park.mornings_done + 1}",
-    caption: "Placing {group.name(app.teacher)}. If everyone faced the {app.preview.landmark}, "
-      + "a new move would spread like this.",
+    caption: refusal(app)
+      else (
+        "Placing {group.name(app.teacher)}. If everyone faced the {app.preview.landmark}, "
+          + "a new move would spread like this."
+      ),
     scene: preview(app),
     chart: Chart(app.park),
     story: [

@@ -1,5 +1,5 @@
 // The screen that shows how the next morning would go if nobody slipped.
-import extra/term_ui as ui
+import extra/tui { Key }
 import ./app { App }
 import ./arranging
 import ./chart
@@ -13,13 +13,17 @@ import ./routine
 import ./scene { Scene }
 import ./story
 
+const closing_keys: List<Key> = [:char('f'), :enter, :escape]
+
 pub fn handle_keys(edit app: App) {
   arranging.handle_placing_keys(edit app)
-  if ui.is_pressed(:char('b')) { app.take_best_spot() }
-  if ui.is_pressed(:char(',')) { app.browse_forecast(-1) }
-  if ui.is_pressed(:char('.')) { app.browse_forecast(1) }
-  if ui.is_pressed(:char(' ')) { app.begin_morning() }
-  if ui.is_pressed(:char('f')) or ui.is_pressed(:enter) or ui.is_pressed(:escape) { app.go_back() }
+  if arranging.is_pressed(edit app, :char('b')) { app.take_best_spot() }
+  if arranging.is_pressed(edit app, :char(',')) { app.browse_forecast(-1) }
+  if arranging.is_pressed(edit app, :char('.')) { app.browse_forecast(1) }
+  if arranging.is_pressed(edit app, :char(' ')) { app.begin_morning() }
+  for key in closing_keys {
+    if arranging.is_pressed(edit app, key) { app.go_back() }
+  }
 }
 
 pub fn describe(app: App, shown: Forecast) -> Page {
@@ -55,7 +59,8 @@ pub fn describe(app: App, shown: Forecast) -> Page {
 
   Page {
     heading: "Forecast of morning {round.morning}",
-    caption: "Placing {name}. Move {shown.count + 1} of {routine.length}: {move.title()}",
+    caption: arranging.refusal(app)
+      else "Placing {name}. Move {shown.count + 1} of {routine.length}: {move.title()}",
     scene: Scene {
       figures: List.filled_by(group.size, person => figures.still(round, move, person)),
       threads: figures.sight_lines(round, Size.largest()),

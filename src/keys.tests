@@ -40,6 +40,10 @@ fn facts(viewer: Viewer) -> List<Text> {
     })
 }
 
+fn all_keys() -> List<Text> {
+  List.filled_by(95, at => "{Char(u8(32 + at))}") + [enter, tab, escape, up, down, left, right]
+}
+
 // Tries every key on the screen that `path` leads to, and returns what each changes, if anything.
 fn effects(path: Str) -> Map<Text, Text> {
   var start = Viewer(9)
@@ -50,8 +54,7 @@ fn effects(path: Str) -> Map<Text, Text> {
 fn effects_from(start: Viewer) -> Map<Text, Text> {
   var found = Map<Text, Text>()
   before = facts(start)
-  printable = List.filled_by(95, at => "{Char(u8(32 + at))}")
-  for key in printable + [enter, tab, escape, up, down, left, right] {
+  for key in all_keys() {
     var viewer = Viewer { ..Viewer(), app: start.app }
     _ = viewer.press(key)
     news = facts(viewer).filter(fact => not before.has(fact))
@@ -171,6 +174,21 @@ test "while the help is open, keys only close it or quit" {
     (escape, "no help"),
     ("q", "quit"),
   ])
+}
+
+test "a refusal to go back stays until another of that screen's keys, and doesn't come back" {
+  (open, own_keys) = each(("", "tfrm ?"), ("f", "b,. f?{enter}{escape}"))
+  var start = Viewer(9)
+  refusal = start.caption("{left}{tab}{left}{left}{tab}{tab}{open}u")
+  expect refusal.contains("can't go back") and start.wait(1s).contains(refusal)
+
+  // Some of them have nothing else to do, as Mei is by the pond and there has been no morning.
+  for key in all_keys() {
+    var viewer = Viewer { ..Viewer(), app: start.app }
+    is_own = [tab, up, down, left, right].has(key) or own_keys.contains(key)
+    expect viewer.press(key).contains(refusal) == not is_own
+    if is_own { expect not viewer.press(enter).contains(refusal) }
+  }
 }
 
 test "the help gives each key its job" {

@@ -2,6 +2,10 @@
 import ./group { Person }
 import ./viewer { Viewer, down, left, right, up }
 
+// These leave Mei chosen in park 9, with Noor on her spot.
+const taking_meis_spot = "{left}\t{left}{left}\t\t"
+const refusal = "Mei can't go back: Noor is on that spot."
+
 // Skips through some mornings in park 9.
 fn after_mornings(mornings: Size) -> Viewer {
   var viewer = Viewer(9)
@@ -76,18 +80,14 @@ test "trying the best spot and taking it back changes no morning, chart or trace
   expect viewer.app.last_morning == other.app.last_morning
 }
 
-test "u does nothing while another teacher has the spot, and works once they leave" {
+test "u moves nobody while another teacher has the spot, and works once they leave" {
   var viewer = Viewer(9)
-  screen = viewer.press(each("", "f") + "{left}\t{left}{left}\t\t")
+  screen = viewer.press(each("", "f") + taking_meis_spot)
   expect viewer.mei() == (2, 1) and viewer.place_of("Noor") == (3, 1)
-  expect viewer.press("u") == screen
+  expect viewer.press("u") == screen.replace(screen.lines()[1], refusal)
   expect viewer.mei("\tu\t\t") == (2, 1) and viewer.place_of("Noor") == (5, 1)
   expect viewer.mei("u") == (3, 1)
 }
-
-// These leave Mei chosen in park 9, with Noor on her spot.
-const taking_meis_spot = "{left}\t{left}{left}\t\t"
-const refusal = "Mei can't go back: Noor is on that spot."
 
 test "u says who has the spot, and says nothing to a teacher who goes back or is back" {
   var viewer = Viewer(9)

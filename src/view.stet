@@ -22,7 +22,7 @@ pub fn show(edit app: App) {
     :tracing(_) => tracing.handle_keys(edit app)
   }
 
-  if ui.is_pressed(:char('?')) { app.shows_help = true }
+  if ui.is_pressed(:char('?')) { (app.shows_help, app.blocker) = (true, none) }
   if ui.is_pressed(:char('q')) { ui.quit() }
   page = match app.mode {
     :arranging => arranging.describe(app)
