@@ -33,7 +33,11 @@ fn main() {
   // The first morning starts in real time, at the highest speed.
   terminal.add(" ++".bytes)
   wait_for(terminal, edit screen, "Move 2 of 13")
-  terminal.add("\r".bytes)
+
+  // It stays on its last move, and a late pause doesn't begin the next.
+  terminal.add("\x1b[C".repeat(11).bytes)
+  wait_for(terminal, edit screen, "Morning 1, over")
+  terminal.add(" \r".bytes)
 
   // Then a long season goes by, with each morning skipped.
   for morning in 2..=200 {
