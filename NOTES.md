@@ -1,7 +1,7 @@
 # Notes
 
 ## Open questions about the spec
-- Should `r` in a trace stop seeing through someone's eyes? Whoever was last chosen with ↑ or ↓ stays chosen, as in any replay. The lawn shows the traced mistake being made, but the words are about that person, who may have the same wrong move from another maker.
+- Should the words in the replay that `r` opens always name the traced mistake's maker? The lawn always shows that mistake being made, but the words are those of any replay, since the ticket says that these traces keep their `r`. So if someone was chosen with ↑ or ↓, the words are about that person, who may have the same wrong move from another maker. And if the move has three makers or more, the list can end in "…" before the traced one.
 
 ## Rules that must always hold
 1. A learner copies only someone who is in front of them, with nobody in the way.
