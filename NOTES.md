@@ -1,27 +1,19 @@
 # Notes
 
-## Open questions about the spec
-- Should the words in the replay that `r` opens always name the traced mistake's maker? The lawn always shows that mistake being made, but the words are those of any replay, since the ticket says that these traces keep their `r`. So if someone was chosen with ↑ or ↓, the words are about that person, who may have the same wrong move from another maker. And if the move has three makers or more, the list can end in "…" before the traced one.
-
 ## Rules that must always hold
-1. A learner copies only someone who is in front of them, with nobody in the way.
-2. A learner never moves before the person they copy.
-3. Anyone with no model and no memory of the move waits, and nobody else does.
-4. Every copied mistake can be traced to whoever first made it.
-5. The experienced members always do the routine right, and on the count.
-6. A learner remembers only what they have done, and whatever they copy often enough sticks, right or wrong.
-7. Two people never stand on the same spot, and the viewer moves only the experienced members, between mornings.
-8. Nobody is sure of a wrong move without having copied it wrong at least four times.
-9. In a trace, whoever copied the mistake is shown with the person they last caught it from in front of them.
+1. A learner copies only someone who is in front of them, with nobody in the way, and never moves before that person does.
+2. Anyone with no model and no memory of the move waits, and nobody else does.
+3. Every copied mistake can be traced to whoever first made it.
+4. The teachers always do the routine right, and on the count.
+5. A learner remembers only what they came with or have done, and whatever they copy often enough sticks, right or wrong.
+6. Nobody is sure of a wrong move without having copied it wrong at least four times.
+7. Two people never stand on the same spot. The viewer moves only the chosen teacher, and only between mornings, so if another teacher is on the spot that `u` would go back to, nobody moves.
+8. Only beginning a morning changes a memory, a trace or a morning's luck. A forecast, `u`, a replay, skipping and the speed change none of them.
+9. Once a morning or a replay is showing, no other morning begins before Enter is pressed.
 10. A move goes exactly as forecast (how people face, who waits, who copies whom, how late, and who is wrong) unless someone makes a new slip in it or in an earlier turn.
-11. A forecast changes no memory, no trace and no morning's luck.
-12. After `b`, no free spot for that teacher would help more.
-13. `u` moves nobody but the chosen teacher.
-14. `u` changes no memory, no trace and no morning's luck.
-15. Once a morning or a replay is showing, no other morning begins before Enter is pressed.
-16. In a trace, nobody who is shown stands in the way of a line.
-17. `r` in a trace always shows somebody making that very mistake.
-18. If another teacher is on the spot that `u` would go back to, the chosen teacher stays put.
+11. After `b`, no free spot for that teacher would help more.
+12. In a trace, whoever copied the mistake is shown with the person they last caught it from in front of them, and nobody who is shown stands in the way of a line.
+13. When `r` in a trace opens the replay, it shows somebody making that very mistake.
 
 ## Other rules that a user would notice
 - The routine has 13 moves and goes once around, by quarter turns. A step goes out and comes back, so it doesn't change who sees whom.
@@ -49,7 +41,6 @@
 - Two teachers who have swapped spots need an arrow or `b` before either can go back.
 - After `u`, the same teacher is chosen, the preview keeps its facing, and a forecast stays on the same move.
 - When a morning is over, ↑, ↓, Tab, `+` and `-` work as in a pause, and leave it over. → pauses it on the last move.
-- Skipping, replaying or changing the speed never changes what's learned.
 - The preview between mornings shows a move that no learner remembers, whatever they really know.
 - A forecast counts as between mornings, so the teachers can be moved in it, and they stay where they were put.
 - A new slip is misreading a right model, or misremembering a right move. In a forecast, remembered mistakes are still made and copied, a close teacher still puts them right, and a missed or wrong turn carries into the moves after it.

@@ -29,7 +29,7 @@ A head points the way that its owner faces, and the teachers wear white. Colors 
 
 A trace shows the twelve learners, and no teachers. The maker, and everyone on its lines, face as they did when the move began, on the morning when they made or caught the mistake. If it gives someone several mornings, the latest counts, so an older line can seem to come from behind them.
 
-In a trace, `r` replays the move in which the mistake was made on the last morning. If it's only remembered, and nobody made it then, the trace says "but not in the replay", and `r` does nothing. The same wrong move from another maker, or from another morning's slip, is a different mistake.
+In a trace, `r` replays the move in which the mistake was made on the last morning. If it's only remembered, and nobody made it then, the trace says "but not in the replay", and `r` does nothing. The same wrong move from another maker, or from another morning's slip, is a different mistake. The words under the replay are those of any replay, and needn't name the traced maker.
 
 To start, watch one morning, and see what happens when the group turns its back on the pond. Then send a teacher to the gate.
 
