@@ -1,4 +1,4 @@
-import ./memory { Link, Memory, Mistake, Version }
+import ./samples { park_after, recalls, slip_by }
 
 fn picture(chart: Chart) -> Text {
   var frame = Frame.new((width, 17))
@@ -7,10 +7,8 @@ fn picture(chart: Chart) -> Text {
 }
 
 test "a newcomer's row starts empty, and fills in" {
-  var park = Park(1)
-  expect picture(Chart(park)).contains("Lena ·············")
-  for _ in 0..4 { _ = park.practice() }
-  expect picture(Chart(park)).contains("Lena ▇▇▇")
+  expect picture(Chart(Park(1))).contains("Lena ·············")
+  expect picture(Chart(park_after(1, 4))).contains("Lena ▇▇▇")
 }
 
 test "the chart doesn't give away the rest of the morning" {
@@ -27,16 +25,14 @@ test "the chart doesn't give away the rest of the morning" {
 }
 
 test "a mistake is marked however sure it is, and stands out once it's a habit" {
-  slip: Version = :wrong(Mistake { origin: Link { person: 3, morning: 1, facing: :north } })
   strength = each(1..=10)
-  (glyph, style) = cell(:remembered(Memory { version: slip, strength }))
+  (glyph, style) = cell(recalls(slip_by(3), strength))
   expect glyph == "!" and style.color == palette.mistake and style.reverse == (strength >= 8)
-  expect (cell(:remembered(Memory { version: :right, strength })).0 == "▇") == (strength >= 8)
+  expect (cell(recalls(:right, strength)).0 == "▇") == (strength >= 8)
 }
 
 test "a forecast's chart has a title, a mark for each move and a key" {
-  var park = Park(9)
-  for _ in 0..8 { _ = park.practice() }
+  park = park_after(9, 8)
   rows = picture(of_forecast(park.routine, park.forecast(), 3)).lines().map(row => "{row.trim()}")
   expect rows[0] == "If nobody slips" and rows[9] == "Hana ▇▇▇??!!!+▇▇+▇"
   expect rows[15..] == ["+ helped  ? waiting", "! wrong   ▇ known"]

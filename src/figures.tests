@@ -1,9 +1,9 @@
 import ./lawn { Spot }
-import ./memory { Memory }
 import ./park { Park }
 import ./playback { Playback }
-import ./round { Knowledge, Performer }
+import ./round { Performer }
 import ./routine { Pose }
+import ./samples { recalls }
 
 fn facing_east() -> Figure {
   Figure { person: 0, spot: Spot { x: 1, y: 1 }, facing: :east, color: palette.ink }
@@ -121,7 +121,7 @@ test "a sight line grows from the model to the learner, and fades after a turn" 
 }
 
 test "a sight line has the color of a mistake just when its model makes one" {
-  hazy: Knowledge = :remembered(Memory { version: :right, strength: 1 })
+  hazy = recalls(:right, 1)
   luck = each(0, 99)
   pair = Round(
     [

@@ -1,13 +1,7 @@
 import random
 import ./lawn { Facing }
-import ./memory { Link, Memory, Mistake, Version }
 import ./round { Knowledge, Performer }
-
-fn park_after(seed: Int, mornings: Size) -> Park {
-  var park = Park(seed)
-  for _ in 0..mornings { _ = park.practice() }
-  park
-}
+import ./samples { park_after, recalls, slip_by }
 
 // The outcome for a learner who faces the pond, with a teacher this many paces ahead.
 fn outcome_of(take knowledge: Knowledge, paces: Int) -> Outcome {
@@ -21,17 +15,12 @@ fn outcomes_of(knowledge: Knowledge) -> List<Outcome> {
   [-1, 3, 1].map(paces => outcome_of(knowledge, paces))
 }
 
-fn recalling(take version: Version, strength: memory.Strength) -> List<Outcome> {
-  outcomes_of(:remembered(Memory { version, strength }))
-}
-
 test "a move is known only by someone who is sure of the right version" {
-  slip: Version = :wrong(Mistake { origin: Link { person: 1, morning: 1, facing: :north } })
   expect outcomes_of(:nothing) == [:waiting, :helped, :helped]
-  expect recalling(:right, 7) == [:helped, :helped, :helped]
-  expect recalling(:right, 8) == [:known, :known, :known]
-  expect recalling(slip, 7) == [:wrong, :helped, :helped]
-  expect recalling(slip, 8) == [:wrong, :wrong, :helped]
+  expect outcomes_of(recalls(:right, 7)) == [:helped, :helped, :helped]
+  expect outcomes_of(recalls(:right, 8)) == [:known, :known, :known]
+  expect outcomes_of(recalls(slip_by(1), 7)) == [:wrong, :helped, :helped]
+  expect outcomes_of(recalls(slip_by(1), 8)) == [:wrong, :wrong, :helped]
 }
 
 test "the totals cover the learners' 156 moves, and the known ones are those already learned" {

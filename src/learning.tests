@@ -1,11 +1,7 @@
-import ./memory { Link, Mistake }
 import ./round { Cue, Source }
+import ./samples { recalls, slip_by }
 
-const slip: Version = :wrong(Mistake { origin: Link { person: 3, morning: 1, facing: :north } })
-
-fn recalls(take version: Version, strength: memory.Strength) -> Knowledge {
-  :remembered(Memory { version, strength })
-}
+const slip = slip_by(3)
 
 fn after(take before: Knowledge, source: Source, take version: Version) -> Knowledge {
   var knowledge = before

@@ -1,3 +1,5 @@
+import ./samples { link }
+
 test "every mistake that's made or remembered is listed once, under its origin, and no other" {
   var park = Park(each(1..=5))
   for _ in 0..8 {
@@ -22,11 +24,10 @@ test "every mistake that's made or remembered is listed once, under its origin, 
 }
 
 test "histories that share a beginning make a tree" {
-  links = List.filled_by(4, person => Link { person, morning: 1, facing: :north })
   copies: List<Mistake> = [
-    Mistake { origin: links[0], copiers: [links[1], links[2]] },
-    Mistake { origin: links[0], copiers: [links[1], links[3]] },
+    Mistake { origin: link(0), copiers: [link(1), link(2)] },
+    Mistake { origin: link(0), copiers: [link(1), link(3)] },
   ]
 
-  expect Entry { count: 0, origin: links[0], copies }.hops() == [(0, 1), (1, 2), (1, 3)]
+  expect Entry { count: 0, origin: link(0), copies }.hops() == [(0, 1), (1, 2), (1, 3)]
 }

@@ -1,6 +1,4 @@
-fn slip_by(person: Size) -> Version {
-  :wrong(Mistake { origin: Link { person, morning: 1, facing: :north } })
-}
+import ./samples { link, slip_by }
 
 fn after_copies(start: Memory?, version: Version, copies: Int) -> Memory {
   var memory = practiced(start, version, :copying)
@@ -32,12 +30,8 @@ test "a remembered mistake keeps its origin when someone else's looks the same" 
 }
 
 test "copying adds to a mistake's history, and leaves its origin alone" {
-  (second, third) =
-    (Link { person: 4, morning: 1, facing: :north }, Link { person: 5, morning: 2, facing: :north })
-  expect slip_by(3).copied_by(second).copied_by(third) == :wrong(Mistake {
-    origin: Link { person: 3, morning: 1, facing: :north },
-    copiers: [second, third],
-  })
-
+  (second, third) = (link(4), link(5, morning: 2))
+  expect slip_by(3).copied_by(second).copied_by(third)
+    == :wrong(Mistake { origin: link(3), copiers: [second, third] })
   expect Version.right.copied_by(second) == :right
 }

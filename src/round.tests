@@ -1,13 +1,10 @@
+import ./samples { link, recalls, slip_by }
+
+const old_mistake = slip_by(9)
+
 fn at(x: lawn.Column, y: lawn.Row, take knowledge: Knowledge = :nothing) -> Performer {
   Performer { spot: Spot { x, y }, facing: :north, knowledge }
 }
-
-fn recalls(take version: Version, strength: memory.Strength) -> Knowledge {
-  :remembered(Memory { version, strength })
-}
-
-const old_mistake: Version =
-  :wrong(Mistake { origin: Link { person: 9, morning: 1, facing: :north } })
 
 // Returns a line for each person, such as "copies 0 at 2".
 fn outcome(take people: List<Performer>) -> List<Text> {
@@ -83,8 +80,8 @@ test "a sure learner leads on the count" {
 test "a slip is passed on under its maker's name" {
   unlucky = Performer { ..at(4, 0, recalls(:right, 2)), luck: 0 }
   round = Round([unlucky, at(4, 1), at(4, 2)], 5)
-  links = List.filled_by(3, person => Link { person, morning: 5, facing: :north })
-  expect round.actions[2]?.version == :wrong(Mistake { origin: links[0], copiers: copy links[1..] })
+  expect round.actions[2]?.version
+    == :wrong(Mistake { origin: link(0, 5), copiers: [link(1, 5), link(2, 5)] })
 }
 
 test "a distant teacher can be misread, but a close one can't" {

@@ -1,6 +1,6 @@
 import ./lawn { Spot }
-import ./memory { Memory }
 import ./round { Knowledge, Performer }
+import ./samples { link, recalls }
 
 fn in_line(y: lawn.Row, take knowledge: Knowledge, luck: round.Luck = 99) -> Performer {
   Performer { spot: Spot { x: 4, y }, facing: :north, knowledge, luck }
@@ -8,7 +8,7 @@ fn in_line(y: lawn.Row, take knowledge: Knowledge, luck: round.Luck = 99) -> Per
 
 // Mei is at the back. Noor waits at the front, Otto guesses wrong, and Ada and Bo follow him.
 fn muddle() -> Round {
-  hazy: Knowledge = :remembered(Memory { version: :right, strength: 1 })
+  hazy = recalls(:right, 1)
   Round(
     [
       in_line(4, :by_heart),
@@ -34,7 +34,7 @@ test "nobody is counted as following, or as mistaken, before they start" {
 }
 
 test "two people who slip separately are both named" {
-  hazy: Knowledge = :remembered(Memory { version: :right, strength: 1 })
+  hazy = recalls(:right, 1)
   beside = Performer { ..in_line(0, hazy, 0), spot: Spot { x: 5, y: 0 } }
   expect of_group(Round([in_line(0, hazy, 0), beside], 2), :step(:left), 30)[1]
     == "Mistake: Drift Right, from Mei on morning 2, Noor on morning 2"
@@ -54,10 +54,6 @@ test "a misreading isn't blamed on the model" {
 }
 
 test "a trail names each morning once" {
-  copiers: List<Link> = [
-    Link { person: 4, morning: 5, facing: :north },
-    Link { person: 5, morning: 5, facing: :north },
-  ]
-  expect trail(Mistake { origin: Link { person: 3, morning: 2, facing: :north }, copiers })
+  expect trail(Mistake { origin: link(3, 2), copiers: [link(4, 5), link(5, 5)] })
     == "Ada on morning 2 → Bo on morning 5 → Cleo"
 }
