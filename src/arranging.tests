@@ -1,5 +1,5 @@
 import random
-import ./viewer { Screen, Viewer, down, left, right }
+import ./viewer { Screen, Viewer, sure_of_a_mistake }
 import ./routine
 
 test "the preview shows who could follow whom, whatever the learners have come to know" {
@@ -21,9 +21,8 @@ test "the preview shows who could follow whom, whatever the learners have come t
 }
 
 test "a group that's sure of a mistake isn't said to know the routine by heart" {
-  var viewer = Viewer(27)
-  walks = "{left}{left}{down}{down}\t{down.repeat(4)}\t{right}{right}{down}{down}"
-  text = viewer.press(" \r".repeat(10) + walks + " \r".repeat(10))
+  var viewer = sure_of_a_mistake()
+  text = viewer.press("")
   expect text.contains("Everyone is sure of the whole routine, mistakes and all.")
   expect not text.contains("by heart")
 }

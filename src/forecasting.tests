@@ -1,15 +1,8 @@
 import ./lawn { Spot }
 import ./playback { Playback }
 import ./scene { Figure }
-import ./viewer { Viewer, chest, down, left, named, right }
+import ./viewer { Viewer, chest, down, left, named, right, skip_morning, sure_of_a_mistake }
 import ./watching
-
-// Skips through some mornings, and then opens the forecast.
-fn forecast_after(seed: Int, mornings: Size) -> Viewer {
-  var viewer = Viewer(seed)
-  _ = viewer.press(" \r".repeat(mornings) + "f")
-  viewer
-}
 
 fn Viewer.facing_of(edit self, name: Str) -> Facing {
   @look().facing_of(named(name), @spot_of(name))
@@ -49,8 +42,8 @@ fn Viewer.model_of(self, name: Str) -> Text {
 }
 
 test "a forecast opens on the first trouble, and says who is stuck" {
-  var viewer = forecast_after(9, 8)
-  screen = viewer.press("")
+  var viewer = Viewer(9, mornings: 8)
+  screen = viewer.press("f")
   expect screen.starts_with("Forecast of morning 9 ") and screen.contains("Hana ▇▇▇??!!!+▇▇+▇")
   expect viewer.caption() == "Placing Mei. Move 4 of 13: Ebb Backward"
   expect viewer.waiting() == "Finn, Hana, Ivo, Kit"
@@ -68,7 +61,8 @@ test "a forecast opens on the first trouble, and says who is stuck" {
 }
 
 test "the forecast follows a teacher at once, and they stay where they were put" {
-  var viewer = forecast_after(9, 8)
+  var viewer = Viewer(9, mornings: 8)
+  _ = viewer.press("f")
   expect viewer.picked_out() == "Mei"
   expect viewer.words("\t\t{right}")[0]
     == "If nobody slips: 7 helped, 41 waiting, 12 wrong, 96 known."
@@ -80,7 +74,8 @@ test "the forecast follows a teacher at once, and they stay where they were put"
 }
 
 test "b puts the teacher on the best spot, and the same move still shows" {
-  var viewer = forecast_after(9, 8)
+  var viewer = Viewer(9, mornings: 8)
+  _ = viewer.press("f")
   expect viewer.words("b")
     == ["If nobody slips: 23 helped, 26 waiting, 11 wrong, 96 known.", "Mei is on a best spot."]
   expect viewer.place_of("Mei") == (9, 4) and viewer.caption().contains("Move 4 of 13")
@@ -89,7 +84,8 @@ test "b puts the teacher on the best spot, and the same move still shows" {
 }
 
 test "b leaves a teacher whose spot ties, and a morning with no slips goes as forecast" {
-  var viewer = forecast_after(9, 8)
+  var viewer = Viewer(9, mornings: 8)
+  _ = viewer.press("f")
   expect viewer.words("b\t")[1] == "With Noor on the best spot: 38 helped."
   expect viewer.words("b")[0].contains(" 38 helped") and viewer.place_of("Noor") == (5, 5)
   words = viewer.words(right + right)
@@ -115,13 +111,14 @@ test "b leaves a teacher whose spot ties, and a morning with no slips goes as fo
 
 test "b breaks a tie by the wrong moves, and then by the row" {
   (seed, mornings, totals) = each((15, 6, " 24 helped"), (5, 0, " 130 helped"))
-  var viewer = forecast_after(seed, mornings)
+  var viewer = Viewer(seed, mornings: mornings)
+  _ = viewer.press("f")
   expect viewer.words("b")[0].contains(totals) and viewer.place_of("Mei") == (9, 4)
 }
 
 test "the best spots teach park 2 the whole routine in eight mornings" {
   var viewer = Viewer(2)
-  expect viewer.press("fb\tb\tb\t \r".repeat(8))
+  expect viewer.press("fb\tb\tb\t{skip_morning}".repeat(8))
     .contains("Everyone knows the whole routine by heart.")
   expect viewer.caption("f").starts_with("Placing Mei. Move 1 of 13")
   expect viewer.words()
@@ -129,7 +126,8 @@ test "the best spots teach park 2 the whole routine in eight mornings" {
 }
 
 test "a real slip can spoil a forecast, but a forecast changes nothing" {
-  var viewer = forecast_after(9, 0)
+  var viewer = Viewer(9)
+  _ = viewer.press("f")
   expect viewer.words()[0] == "If nobody slips: 108 helped, 48 waiting, 0 wrong, 0 known."
   for _ in 0..13 {
     if viewer.caption(".").contains("Move 7 of 13") { break }
@@ -141,9 +139,9 @@ test "a real slip can spoil a forecast, but a forecast changes nothing" {
     .contains("goes by a hazy memory.\nMistake: Turn to the pond, first made by Hana on morning 1")
   expect viewer.press(right).contains("Hana copies Gus.") and viewer.facing_of("Hana") == :north
 
-  var other = Viewer(9)
-  expect viewer.press("\r") == other.press(" \r") and other.app.mistakes().size == 4
-  for keys in ["m", right, right, right, "m \r \r"] {
+  var other = Viewer(9, mornings: 1)
+  expect viewer.press("\r") == other.press("") and other.app.mistakes().size == 4
+  for keys in ["m", right, right, right, "m" + skip_morning.repeat(2)] {
     expect viewer.press(keys) == other.press(keys)
   }
 
@@ -151,7 +149,8 @@ test "a real slip can spoil a forecast, but a forecast changes nothing" {
 }
 
 test "each move is drawn as a morning would show it, with heads as they were when it began" {
-  var viewer = forecast_after(each(1, 9), 8)
+  var viewer = Viewer(each(1, 9), mornings: 8)
+  _ = viewer.press("f")
   for _ in 0..routine.length {
     _ = viewer.press(".")
     shown = viewer.shown()
@@ -174,7 +173,8 @@ test "each move is drawn as a morning would show it, with heads as they were whe
 }
 
 test "the learners who are lost are those who face otherwise than the teachers" {
-  var viewer = forecast_after(each(1, 9), each(0, 8))
+  var viewer = Viewer(each(1, 9), mornings: each(0, 8))
+  _ = viewer.press("f")
   learners = List.filled_by(12, at => group.name(at + group.teacher_count))
   for _ in 0..routine.length {
     words = viewer.words(".")
@@ -186,13 +186,11 @@ test "the learners who are lost are those who face otherwise than the teachers" 
 }
 
 test "a forecast opens on the chart's first column that has a ? or a !" {
+  // In the last of these, nobody waits.
+  var viewers = [Viewer(27), Viewer(27, mornings: 3), sure_of_a_mistake()]
   var first_marks = Set<Text>()
-
-  // After these walks, everyone in park 27 is sure of every move, so nobody waits.
-  walks = "{left}{left}{down}{down}\t{down.repeat(4)}\t{right}{right}{down}{down}"
-  for keys in ["", " \r".repeat(3), " \r".repeat(10) + walks + " \r".repeat(10)] {
-    var viewer = Viewer(27)
-    _ = viewer.press("{keys}f")
+  for edit viewer in viewers {
+    _ = viewer.press("f")
     screen = viewer.look()
     for count in 0..routine.length {
       marks = List

@@ -1,18 +1,18 @@
 // On each screen, every key does what the screen says, and the others do nothing.
 import ./group
 import ./routine
-import ./viewer { Viewer, down, left, right, up }
+import ./viewer { Viewer, down, left, right, skip_morning, up }
 
 const enter = "\r"
 const tab = "\t"
 const escape = "\x1b"
 
 // Each of these leads to a screen in park 9, with room to go either way in everything.
-const to_arranging = " \r\t{down}t"
+const to_arranging = "{skip_morning}\t{down}t"
 const to_forecasting = "{to_arranging}f."
-const to_playing = " \r {right}{right}{down}{down}"
+const to_playing = "{skip_morning} {right}{right}{down}{down}"
 const to_paused = "{to_playing} "
-const to_tracing = " \rm{right}"
+const to_tracing = "{skip_morning}m{right}"
 
 // All that a key could change, in words.
 fn facts(viewer: Viewer) -> List<Text> {
@@ -233,7 +233,7 @@ test "the preview, the teachers and the mistakes each go around in a ring" {
     expect viewer.press("t").contains("If everyone faced the {landmark}")
   }
 
-  expect viewer.press(" \r\t\t\t").contains("Placing Mei")
+  expect viewer.press("{skip_morning}\t\t\t").contains("Placing Mei")
   expect viewer.press("m{left}").starts_with("Mistake 4 of 4")
   expect viewer.press(right).starts_with("Mistake 1 of 4")
 }

@@ -44,9 +44,9 @@ test "on any terminal with color, no line in a morning is the color of the groun
 }
 
 test "on any terminal with color, every line shows in a preview, a forecast and a trace" {
-  var viewer = Viewer(9), dots = 0
+  var viewer = Viewer(9, mornings: 1), dots = 0
   (terminal, (open, next)) = (each(color_terminals), each(("", "t"), ("f", "."), ("m", right)))
-  _ = viewer.press(" \r{open}")
+  _ = viewer.press(open)
   for _ in 0..routine.length {
     _ = viewer.press(next)
     dots += count_visible_dots(edit viewer, terminal)

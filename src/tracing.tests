@@ -1,6 +1,6 @@
 import ./lawn { Facing }
 import ./park { Morning }
-import ./viewer { Viewer, chest, down, left, named, right }
+import ./viewer { Viewer, chest, down, left, named, right, skip_morning }
 
 // Whether a cell is on the straight line between two people, give or take one.
 fn is_between(cell: (Int, Int), from: Spot, to: Spot) -> Bool {
@@ -15,8 +15,8 @@ fn is_between(cell: (Int, Int), from: Spot, to: Spot) -> Bool {
 }
 
 test "on the screen, each mistake's maker is picked out, and its path is drawn" {
-  var viewer = Viewer(each(1..=3))
-  _ = viewer.press(" \r".repeat(4) + "m")
+  var viewer = Viewer(each(1..=3), mornings: 4)
+  _ = viewer.press("m")
   spots = copy viewer.app.park.formation.spots
   mistakes = viewer.app.mistakes()
   for entry in mistakes {
@@ -43,8 +43,7 @@ test "on the screen, each mistake's maker is picked out, and its path is drawn" 
 }
 
 test "a trace tells the mistake's longest history, and replays the move that it's in" {
-  var viewer = Viewer(each(1..=3), (200, 24))
-  _ = viewer.press(" \r".repeat(4))
+  var viewer = Viewer(each(1..=3), (200, 24), mornings: 4)
   for at, entry in viewer.app.mistakes() {
     text = viewer.press("m" + right.repeat(at))
     longest = entry.copies.map(mistake => mistake.copiers.size).max()
@@ -72,16 +71,16 @@ test "those who have a mistake are shown making it, from the way that they're sh
 }
 
 test "a hop to the person just behind is drawn, even with no row between them" {
-  var viewer = Viewer(3, (80, 23))
-  expect viewer.press(" \r".repeat(4) + "m").contains("Esi on morning 1 → Lena")
+  var viewer = Viewer(3, (80, 23), mornings: 4)
+  expect viewer.press("m").contains("Esi on morning 1 → Lena")
 
   // Their chests are in column 30, on rows 10 and 12.
   expect viewer.look().dots().any(((column, row)) => 28 <= column <= 32 and 10 <= row <= 12)
 }
 
 test "the viewer can reach every mistake, however many are going around" {
-  var viewer = Viewer(10)
-  _ = viewer.press(" \r".repeat(4) + "m")
+  var viewer = Viewer(10, mornings: 4)
+  _ = viewer.press("m")
   morning = copy (viewer.app.last_morning else panic("a morning has begun"))
   mistakes = ledger.entries(viewer.app.park, morning)
   for entry in mistakes {
@@ -111,16 +110,16 @@ fn really_faced(app: App, name: Str, move: Int) -> Text {
 }
 
 test "someone who had missed a turn is shown facing the person they copied" {
-  var viewer = Viewer(9)
-  _ = viewer.press(" \rm")
+  var viewer = Viewer(9, mornings: 1)
+  _ = viewer.press("m")
   for person, landmark in landmarks_faced(edit viewer) {
     expect landmark == if person == named("Hana") { "pond" } else { "gate" }
   }
 }
 
 test "those who turned wrong are shown facing as they did before they turned" {
-  var viewer = Viewer(4)
-  text = viewer.press(" \rm")
+  var viewer = Viewer(4, mornings: 1)
+  text = viewer.press("m")
   expect text.contains("Move 6: Turn to the pond instead of Turn to the gate")
   expect text.contains("First made by Bo on morning 1")
   expect landmarks_faced(edit viewer).values() == List.filled(12, "sunrise")
@@ -134,25 +133,22 @@ test "those who turned wrong are shown facing as they did before they turned" {
 }
 
 test "a maker faces as they did when they made the mistake, and not as they have since" {
-  var viewer = Viewer(15)
-  _ = viewer.press(" \r \r")
+  var viewer = Viewer(15, mornings: 2)
   expect really_faced(viewer.app, "Ivo", 7) == "gate"
   _ = viewer.open_trace(7, "Ivo", 1)
   expect landmarks_faced(edit viewer)[named("Ivo")] == "pond"
 }
 
 test "a maker who catches their own mistake back faces as they did when they caught it" {
-  var viewer = Viewer(26)
-  _ = viewer.press(" \r".repeat(3))
+  var viewer = Viewer(26, mornings: 3)
   expect really_faced(viewer.app, "Lena", 7) == "gate"
-  _ = viewer.press(" \r")
+  _ = viewer.press(skip_morning)
   _ = viewer.open_trace(7, "Lena", 3)
   expect landmarks_faced(edit viewer)[named("Lena")] == "pond"
 }
 
 test "a step in a trace is taken from the way that someone is shown facing" {
-  var viewer = Viewer(9)
-  _ = viewer.press(" \r")
+  var viewer = Viewer(9, mornings: 1)
   expect viewer.open_trace(8, "Bo", 1).contains("Move 8: Drift Right instead of Drift Left")
 
   // Hana faces the pond and Bo the gate, so their right hands are on opposite sides.
@@ -205,7 +201,7 @@ test "in any trace, people face as they really did, with their last model in fro
   for day in 0..season {
     // The teachers take turns to walk, a few paces before each morning.
     for toward in walks.chunks(4).get(day) else [] { viewer.app.move_teacher(toward) }
-    _ = viewer.press("\t \r")
+    _ = viewer.press("\t{skip_morning}")
     mornings.push(viewer.app.last_morning else panic("a morning has begun"))
   }
 
@@ -213,13 +209,12 @@ test "in any trace, people face as they really did, with their last model in fro
 }
 
 test "the caption names the mistake, and then the right move" {
-  var viewer = Viewer(9)
-  expect viewer.press(" \rm").lines()[1] == "Move 7: Lift the Sun instead of Carry Two Buckets"
+  var viewer = Viewer(9, mornings: 1)
+  expect viewer.press("m").lines()[1] == "Move 7: Lift the Sun instead of Carry Two Buckets"
 }
 
 test "each trace's caption agrees with the replay of its move, on what was due and what was done" {
-  var viewer = Viewer(each(2, 4, 9, 10))
-  _ = viewer.press(" \r")
+  var viewer = Viewer(each(2, 4, 9, 10), mornings: 1)
   for at, entry in viewer.app.mistakes() {
     caption = "{viewer.press("m" + right.repeat(at)).lines()[1]}"
     (number, due) = (entry.count + 1, viewer.app.park.routine[entry.count])
@@ -238,11 +233,11 @@ fn count_heads(screen: Str) -> Int {
 }
 
 test "a trace shows only the learners, so no line runs through a teacher who has moved since" {
-  var viewer = Viewer(9), unmoved = Viewer(9)
-  screen = viewer.press(" \r".repeat(8) + "\t{down}m")
+  var viewer = Viewer(9, mornings: 8), unmoved = Viewer(9, mornings: 8)
+  screen = viewer.press("\t{down}m")
   expect viewer.words()[0] == "First made by Cleo on morning 1 → Gus → Hana"
   expect count_heads(screen) == 12
-  _ = unmoved.press(" \r".repeat(8) + "m")
+  _ = unmoved.press("m")
   expect viewer.look() == unmoved.look()
 
   hops = [("Cleo", "Ada"), ("Cleo", "Bo"), ("Cleo", "Gus"), ("Gus", "Hana")]
@@ -254,8 +249,8 @@ test "a trace shows only the learners, so no line runs through a teacher who has
 }
 
 test "r isn't offered for a mistake that nobody made on the last morning, and does nothing" {
-  var viewer = Viewer(30)
-  screen = viewer.press(" \r \rm" + right.repeat(3))
+  var viewer = Viewer(30, mornings: 2)
+  screen = viewer.press("m" + right.repeat(3))
   expect viewer.heading() == "Mistake 4 of 7"
   expect viewer.press("r") == screen
   expect viewer.words()
@@ -264,8 +259,8 @@ test "r isn't offered for a mistake that nobody made on the last morning, and do
 }
 
 test "r replays the same wrong turn from another maker, who did make it on the last morning" {
-  var viewer = Viewer(30)
-  expect viewer.heading(" \r \rm{right}") == "Mistake 2 of 7"
+  var viewer = Viewer(30, mornings: 2)
+  expect viewer.heading("m{right}") == "Mistake 2 of 7"
   expect viewer.words()
     == ["First made by Cleo on morning 2 → Ada", "Made or remembered now by Ada, Cleo"]
   expect viewer.heading("r") == "Morning 2, paused" and viewer.caption().starts_with("Move 6 of 13")
@@ -303,7 +298,7 @@ test "in every trace, r shows that very mistake, or else the screen says that it
   for seed in 21..=30 {
     var viewer = Viewer(seed, (200, 24))
     for walk in [down, left, down] {
-      _ = viewer.press("{walk}{walk}\t \r")
+      _ = viewer.press("{walk}{walk}\t{skip_morning}")
       missing += check_replays(edit viewer)
     }
   }

@@ -1,17 +1,10 @@
 // u sends the chosen teacher back to where they last stood.
 import ./group { Person }
-import ./viewer { Viewer, down, left, right, up }
+import ./viewer { Viewer, down, left, right, skip_morning, up }
 
 // These leave Mei chosen in park 9, with Noor on her spot.
 const taking_meis_spot = "{left}\t{left}{left}\t\t"
 const refusal = "Mei can't go back: Noor is on that spot."
-
-// Skips through some mornings in park 9.
-fn after_mornings(mornings: Size) -> Viewer {
-  var viewer = Viewer(9)
-  _ = viewer.press(" \r".repeat(mornings))
-  viewer
-}
 
 // Where Mei is after these keys.
 fn Viewer.mei(edit self, keys: Str = "") -> (Int, Int) {
@@ -30,7 +23,7 @@ test "before any morning, u goes back to the start, and the preview follows" {
 }
 
 test "u takes back b, the forecast follows on the same move, and a second u does nothing" {
-  var viewer = after_mornings(8)
+  var viewer = Viewer(9, mornings: 8)
   expect viewer.mei("fb.") == (9, 4) and viewer.caption().contains("Move 5 of 13")
   expect viewer.mei("u") == (3, 1) and viewer.caption().starts_with("Placing Mei. Move 5 of 13")
   expect viewer.words() == [
@@ -43,7 +36,7 @@ test "u takes back b, the forecast follows on the same move, and a second u does
 }
 
 test "u leaves the other teachers where they were put" {
-  var viewer = after_mornings(8)
+  var viewer = Viewer(9, mornings: 8)
   expect viewer.mei("fb\tb\tb\tu") == (3, 1)
   expect viewer.place_of("Noor") == (5, 5) and viewer.place_of("Otto") == (1, 5)
   expect viewer.words()[0] == "If nobody slips: 22 helped, 29 waiting, 9 wrong, 96 known."
@@ -59,7 +52,7 @@ test "a morning changes the spot, watched or skipped, and a replay or a forecast
 }
 
 test "u does nothing in a replay, a trace or the help" {
-  var viewer = after_mornings(8)
+  var viewer = Viewer(9, mornings: 8)
   expect viewer.mei(down) == (3, 2)
   for (open, close) in [("r", "\r"), ("m", "m"), ("?", "?"), ("f?", "?f")] {
     screen = viewer.press(open)
@@ -70,8 +63,8 @@ test "u does nothing in a replay, a trace or the help" {
 }
 
 test "trying the best spot and taking it back changes no morning, chart or trace" {
-  var viewer = Viewer(9), other = after_mornings(9)
-  screen = viewer.press("fbu \r".repeat(9))
+  var viewer = Viewer(9), other = Viewer(9, mornings: 9)
+  screen = viewer.press("fbu{skip_morning}".repeat(9))
   expect screen.contains(
     "That morning had 46 waits and 12 wrong moves. The routine is 62% learned."
   )
@@ -110,7 +103,7 @@ fn refusal_of(teacher: Person, other: Person) -> Text {
 }
 
 test "whoever takes whose spot, u names them both" {
-  var viewer = after_mornings(each(0, 1))
+  var viewer = Viewer(9, mornings: each(0, 1))
   (teacher, tabs) = (each(0..3), each(1, 2))
   (other, spot) = ((teacher + tabs) % 3, viewer.spot_of(group.name(teacher)))
   _ = viewer.press(each("", "f") + "\t".repeat(teacher) + down + "\t".repeat(tabs))

@@ -1,7 +1,7 @@
 import ./forecast { Forecast }
 import ./group
 import ./lawn { Spot }
-import ./viewer { Viewer, down, left, named, right, up }
+import ./viewer { Viewer, down, left, named, right, skip_morning, up }
 
 test "the arrows move the chosen teacher" {
   var viewer = Viewer()
@@ -38,7 +38,7 @@ test "a short screen doesn't show a chart without its last learner" {
 
 test "on each screen and at each size, the chart has all of the learners or isn't there" {
   var viewer = Viewer()
-  _ = viewer.press(each("", " ", " \r \rm"))
+  _ = viewer.press(each("", " ", skip_morning.repeat(2) + "m"))
   for columns in [49, 68, 69, 80, 120] {
     for rows in 19..=25 {
       viewer.session.resize((columns, rows))
@@ -79,10 +79,10 @@ test "a paused morning stands still, and the arrows go through its moves" {
 
 test "skipping or replaying a morning doesn't change what's learned" {
   var skipper = Viewer(), watcher = Viewer()
-  _ = skipper.press("r \r")
+  _ = skipper.press("r{skip_morning}")
   expect watcher.press(" +\rr").contains("Morning 1, double speed")
   _ = watcher.wait(1s)
-  expect skipper.press(" \r") == watcher.press("\r \r")
+  expect skipper.press(skip_morning) == watcher.press("\r{skip_morning}")
   expect skipper.app.last_morning == watcher.app.last_morning
 }
 
@@ -95,10 +95,10 @@ test "up and down go through the people, and back to the whole group" {
 }
 
 test "between mornings, the screen says how much has been learned" {
-  var viewer = Viewer()
-  screen = viewer.press(" \r")
+  var viewer = Viewer(1, mornings: 1)
+  screen = viewer.press("")
   expect screen.contains("What they remember") and screen.contains("is 0% learned")
-  screen_later = viewer.press(" \r".repeat(7))
+  screen_later = viewer.press(skip_morning.repeat(7))
   expect screen_later.contains("is {viewer.app.park.progress().right * 100 / 156}% learned")
   expect not screen_later.contains("is 0% learned")
 }
@@ -110,11 +110,10 @@ fn eighth_move(edit viewer: Viewer, names: [Text]) -> List<Text> {
 }
 
 test "a wrong guess becomes a habit for those who copy it, and not for its maker" {
-  var viewer = Viewer(1)
-  _ = viewer.press(" \r".repeat(3))
+  var viewer = Viewer(1, mornings: 3)
   expect eighth_move(edit viewer, ["Dev", "Ivo", "Finn"]) == ["wrong", "wrong", "wrong"]
   for _ in 4..=12 {
-    _ = viewer.press(" \r")
+    _ = viewer.press(skip_morning)
     expect eighth_move(edit viewer, ["Dev", "Ivo", "Finn"]) == ["habit", "habit", "wrong"]
   }
 
@@ -122,8 +121,8 @@ test "a wrong guess becomes a habit for those who copy it, and not for its maker
 }
 
 test "one right copy replaces a mistake that was never copied, however old it is" {
-  var viewer = Viewer(1)
-  _ = viewer.press(" \r".repeat(12) + "\t{down}")
+  var viewer = Viewer(1, mornings: 12)
+  _ = viewer.press("\t{down}")
   expect viewer.press("  " + right.repeat(7) + down.repeat(9)).contains("Finn copies Noor.")
   _ = viewer.press("\r")
   expect eighth_move(edit viewer, ["Dev", "Ivo", "Finn"]) == ["habit", "habit", "▁"]
@@ -136,8 +135,8 @@ test "there's nothing to trace before the first morning" {
 }
 
 test "the screen names whoever first made each mistake" {
-  var viewer = Viewer(each(1..=3))
-  expect viewer.press(" \r".repeat(4)).contains("r replay  m mistakes  q quit")
+  var viewer = Viewer(each(1..=3), mornings: 4)
+  expect viewer.press("").contains("r replay  m mistakes  q quit")
   mistakes = viewer.app.mistakes()
   var screen = viewer.press("m")
   for entry in mistakes {

@@ -13,6 +13,9 @@ pub const down = "\x1b[B"
 pub const right = "\x1b[C"
 pub const left = "\x1b[D"
 
+// Space begins a morning, and Enter skips the rest of it.
+pub const skip_morning = " \r"
+
 pub fn named(name: Str) -> Person {
   List.filled_by(group.size, person => group.name(person)).find(name) else panic("nobody is {name}")
 }
@@ -20,8 +23,19 @@ pub fn named(name: Str) -> Person {
 // Runs the view with no terminal.
 pub data Viewer { app: App, session: ui.Session }
 
-pub fn Viewer.new(seed: Int = 1, size: (Int, Int) = (80, 24)) -> Viewer {
-  Viewer { app: App(seed), session: ui.Session.new(size) }
+// It begins by skipping this many mornings, with the teachers where they start.
+pub fn Viewer.new(seed: Int = 1, size: (Int, Int) = (80, 24), mornings: Size = 0) -> Viewer {
+  var viewer = Viewer { app: App(seed), session: ui.Session.new(size) }
+  for _ in 0..mornings { _ = viewer.press(skip_morning) }
+  viewer
+}
+
+// After these walks, everyone in park 27 is sure of every move, though some have one wrong.
+pub fn sure_of_a_mistake() -> Viewer {
+  var viewer = Viewer(27, mornings: 10)
+  _ = viewer.press("{left}{left}{down}{down}\t{down.repeat(4)}\t{right}{right}{down}{down}")
+  _ = viewer.press(skip_morning.repeat(10))
+  viewer
 }
 
 // Returns the text on the screen after these keys are typed.

@@ -14,8 +14,8 @@ fn standing(person: Person, facing: Facing) -> List<Text> {
 
 test "on the screen, everyone stands still until their start, which is after their model's" {
   set_time_limit(120s)
-  var viewer = Viewer(each(1, 2))
-  _ = viewer.press(" \r ")
+  var viewer = Viewer(each(1, 2), mornings: 1)
+  _ = viewer.press(" ")
   var has_moved = List.filled(routine.length, Set<Size>()), copies = 0
   while copy viewer.app.mode is :watching(playback) and playback.status is :playing {
     (screen, round, had_moved) = (viewer.look(), playback.round(), copy has_moved[playback.count])
@@ -61,9 +61,9 @@ test "on the screen, just the spots that someone can see are lit" {
 }
 
 test "each move's page says who is copying whom, and who first made their mistake" {
-  var viewer = Viewer(each(1, 2))
+  var viewer = Viewer(each(1, 2), mornings: 1)
   count = each(4, 7, 10)
-  _ = viewer.press(" \r  " + right.repeat(count))
+  _ = viewer.press("  " + right.repeat(count))
   round = copy (viewer.app.last_morning else panic("a morning has begun"))[count]
   for person, action in round.actions {
     text = viewer.press(down)
@@ -121,8 +121,8 @@ test "a morning that plays to its end stays there until Enter, however often Spa
 }
 
 test "at the end of a replay, an arrow pauses it and moves no teacher, and Space plays on" {
-  var viewer = Viewer(9)
-  _ = viewer.press(" \rr")
+  var viewer = Viewer(9, mornings: 1)
+  _ = viewer.press("r")
   ending = viewer.wait(60s)
   expect viewer.heading(" {left}") == "Morning 1, paused"
   expect viewer.caption() == "Move 12 of 13: Turn to the pond"
