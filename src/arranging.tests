@@ -64,8 +64,7 @@ test "after each morning until the routine is learned, the words agree with the 
     expect text.contains("mistakes and all.") == (habits > 0 and learned + habits == 156)
     expect text.contains("Some mistakes have become habits.") == (habits > 0)
 
-    morning = viewer.app.last_morning else panic("a morning has begun")
-    actions = morning.flat_map(round => round.actions)
+    actions = viewer.last_morning().flat_map(round => round.actions)
     waits = actions.count(action => action is none).with_noun("wait", "waits")
     slips = actions
       .count(action => action?.version is some(:wrong(_)))

@@ -1,7 +1,7 @@
 import ./lawn { Spot }
 import ./playback { Playback }
 import ./scene { Figure }
-import ./viewer { Viewer, chest, down, left, named, right, skip_morning, sure_of_a_mistake }
+import ./viewer { Viewer, down, left, named, right, skip_morning, sure_of_a_mistake }
 import ./watching
 
 fn Viewer.facing_of(edit self, name: Str) -> Facing {
@@ -19,12 +19,10 @@ fn Viewer.waiting(edit self) -> Text {
 
 // The teachers who have a » beside their heads, wherever a step has taken them.
 fn Viewer.picked_out(edit self) -> Text {
-  (screen, lines) = (@look(), @press("").lines().map(line => line.char_list()))
+  screen = @look()
   ["Mei", "Noor", "Otto"]
     .filter(name => {
-      (column, row) = chest(@spot_of(name))
-      (across, below) = screen.shift_of(named(name), @spot_of(name))
-      lines[row + below - 1][column + across - 2] == '»'
+      screen.is_picked_out(@spot_of(name), screen.shift_of(named(name), @spot_of(name)))
     })
     .join(", ")
 }
@@ -97,7 +95,7 @@ test "b leaves a teacher whose spot ties, and a morning with no slips goes as fo
 
   expected = viewer.shown().morning
   expect viewer.press(" ").starts_with("Morning 9 ")
-  for count, real in viewer.app.last_morning else panic("a morning has begun") {
+  for count, real in viewer.last_morning() {
     expect real.actions == expected[count].actions
     expect real.people.map(person => person.facing)
       == expected[count].people.map(person => person.facing)

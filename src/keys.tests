@@ -55,7 +55,7 @@ fn effects_from(start: Viewer) -> Map<Text, Text> {
   var found = Map<Text, Text>()
   before = facts(start)
   for key in all_keys() {
-    var viewer = Viewer { ..Viewer(), app: start.app }
+    var viewer = start.twin()
     _ = viewer.press(key)
     news = facts(viewer).filter(fact => not before.has(fact))
     if not news.is_empty() { found[key] = news.join(", ") }
@@ -66,7 +66,7 @@ fn effects_from(start: Viewer) -> Map<Text, Text> {
 
 fn key_line(path: Str) -> Text {
   var viewer = Viewer(9)
-  viewer.press(path).lines()[23]
+  viewer.key_line(path)
 }
 
 test "between mornings, each key does what the screen says" {
@@ -135,7 +135,8 @@ test "during a morning, each key does what the screen says" {
 test "once a morning is over, each key does what the screen says" {
   var viewer = Viewer(9)
   _ = viewer.press(to_playing + right.repeat(10))
-  expect viewer.wait(10s).lines()[23] == "←→ moves  ↑↓ people  +- speed  enter done  q quit"
+  _ = viewer.wait(10s)
+  expect viewer.key_line() == "←→ moves  ↑↓ people  +- speed  enter done  q quit"
   expect effects_from(viewer) == Map.of_pairs([
     (left, "paused, move 12"),
     (right, "paused"),
@@ -184,7 +185,7 @@ test "a refusal to go back stays until another of that screen's keys, and doesn'
 
   // Some of them have nothing else to do, as Mei is by the pond and there has been no morning.
   for key in all_keys() {
-    var viewer = Viewer { ..Viewer(), app: start.app }
+    var viewer = start.twin()
     is_own = [tab, up, down, left, right].has(key) or own_keys.contains(key)
     expect viewer.press(key).contains(refusal) == not is_own
     if is_own { expect not viewer.press(enter).contains(refusal) }

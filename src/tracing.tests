@@ -81,8 +81,7 @@ test "a hop to the person just behind is drawn, even with no row between them" {
 test "the viewer can reach every mistake, however many are going around" {
   var viewer = Viewer(10, mornings: 4)
   _ = viewer.press("m")
-  morning = copy (viewer.app.last_morning else panic("a morning has begun"))
-  mistakes = ledger.entries(viewer.app.park, morning)
+  mistakes = ledger.entries(viewer.app.park, viewer.last_morning())
   for entry in mistakes {
     :tracing(trace) = copy viewer.app.mode else panic("a mistake is being traced")
     expect trace.entry() == entry
@@ -104,9 +103,8 @@ fn landmarks_faced(edit viewer: Viewer) -> Map<Person, Text> {
 }
 
 // The landmark that someone really faced as a move began, on the last morning.
-fn really_faced(app: App, name: Str, move: Int) -> Text {
-  morning = app.last_morning else panic("a morning has begun")
-  morning[move - 1].people[named(name)].facing.landmark
+fn really_faced(viewer: Viewer, name: Str, move: Int) -> Text {
+  viewer.last_morning()[move - 1].people[named(name)].facing.landmark
 }
 
 test "someone who had missed a turn is shown facing the person they copied" {
@@ -134,14 +132,14 @@ test "those who turned wrong are shown facing as they did before they turned" {
 
 test "a maker faces as they did when they made the mistake, and not as they have since" {
   var viewer = Viewer(15, mornings: 2)
-  expect really_faced(viewer.app, "Ivo", 7) == "gate"
+  expect really_faced(viewer, "Ivo", 7) == "gate"
   _ = viewer.open_trace(7, "Ivo", 1)
   expect landmarks_faced(edit viewer)[named("Ivo")] == "pond"
 }
 
 test "a maker who catches their own mistake back faces as they did when they caught it" {
   var viewer = Viewer(26, mornings: 3)
-  expect really_faced(viewer.app, "Lena", 7) == "gate"
+  expect really_faced(viewer, "Lena", 7) == "gate"
   _ = viewer.press(skip_morning)
   _ = viewer.open_trace(7, "Lena", 3)
   expect landmarks_faced(edit viewer)[named("Lena")] == "pond"
@@ -166,7 +164,7 @@ fn check_facings(edit viewer: Viewer, mornings: [Morning]) {
   for entry in viewer.app.mistakes() {
     screen = viewer.look()
     links = entry.copies.flat_map(mistake => [mistake.origin] + mistake.copiers)
-    expect count_heads(viewer.press("")) == 12
+    expect screen.count_heads() == 12
     for person in group.teacher_count..group.size {
       spot = spots[person]
       shown = screen.facing_of(person, spot)
@@ -202,7 +200,7 @@ test "in any trace, people face as they really did, with their last model in fro
     // The teachers take turns to walk, a few paces before each morning.
     for toward in walks.chunks(4).get(day) else [] { viewer.app.move_teacher(toward) }
     _ = viewer.press("\t{skip_morning}")
-    mornings.push(viewer.app.last_morning else panic("a morning has begun"))
+    mornings.push(viewer.last_morning())
   }
 
   check_facings(edit viewer, mornings)
@@ -210,33 +208,26 @@ test "in any trace, people face as they really did, with their last model in fro
 
 test "the caption names the mistake, and then the right move" {
   var viewer = Viewer(9, mornings: 1)
-  expect viewer.press("m").lines()[1] == "Move 7: Lift the Sun instead of Carry Two Buckets"
+  expect viewer.caption("m") == "Move 7: Lift the Sun instead of Carry Two Buckets"
 }
 
 test "each trace's caption agrees with the replay of its move, on what was due and what was done" {
   var viewer = Viewer(each(2, 4, 9, 10), mornings: 1)
   for at, entry in viewer.app.mistakes() {
-    caption = "{viewer.press("m" + right.repeat(at)).lines()[1]}"
+    caption = viewer.caption("m" + right.repeat(at))
     (number, due) = (entry.count + 1, viewer.app.park.routine[entry.count])
     (done, replay) = (due.mistaken().title(), viewer.press("r"))
     expect caption == "Move {number}: {done} instead of {due.title()}"
-    expect replay.lines()[1] == "Move {number} of 13: {due.title()}"
+    expect viewer.caption() == "Move {number} of 13: {due.title()}"
     expect replay.contains("Mistake: {done}, from ")
     _ = viewer.press("\r")
   }
 }
 
-// How many figures are on the lawn.
-fn count_heads(screen: Str) -> Int {
-  screen.lines()[2..19]
-    .sum(line => line.char_list().first_items(60).count(glyph => "▲►▼◄".contains("{glyph}")))
-}
-
 test "a trace shows only the learners, so no line runs through a teacher who has moved since" {
   var viewer = Viewer(9, mornings: 8), unmoved = Viewer(9, mornings: 8)
-  screen = viewer.press("\t{down}m")
-  expect viewer.words()[0] == "First made by Cleo on morning 1 → Gus → Hana"
-  expect count_heads(screen) == 12
+  expect viewer.words("\t{down}m")[0] == "First made by Cleo on morning 1 → Gus → Hana"
+  expect viewer.look().count_heads() == 12
   _ = unmoved.press("m")
   expect viewer.look() == unmoved.look()
 
@@ -245,7 +236,8 @@ test "a trace shows only the learners, so no line runs through a teacher who has
       .map(thread => (thread.from, thread.to))
     == hops.map(((from, to)) => (viewer.spot_of(from), viewer.spot_of(to)))
 
-  expect count_heads(viewer.press("m")) == 15 and viewer.place_of("Noor") == (5, 3)
+  _ = viewer.press("m")
+  expect viewer.look().count_heads() == 15 and viewer.place_of("Noor") == (5, 3)
 }
 
 test "r isn't offered for a mistake that nobody made on the last morning, and does nothing" {
@@ -255,7 +247,7 @@ test "r isn't offered for a mistake that nobody made on the last morning, and do
   expect viewer.press("r") == screen
   expect viewer.words()
     == ["First made by Ada on morning 1", "Remembered now by Ada, but not in the replay"]
-  expect screen.lines()[23] == "←→ mistakes  m back  q quit"
+  expect viewer.key_line() == "←→ mistakes  m back  q quit"
 }
 
 test "r replays the same wrong turn from another maker, who did make it on the last morning" {

@@ -77,7 +77,8 @@ test "u moves nobody while another teacher has the spot, and works once they lea
   var viewer = Viewer(9)
   screen = viewer.press(each("", "f") + taking_meis_spot)
   expect viewer.mei() == (2, 1) and viewer.place_of("Noor") == (3, 1)
-  expect viewer.press("u") == screen.replace(screen.lines()[1], refusal)
+  refused = screen.replace(viewer.caption(), refusal)
+  expect viewer.press("u") == refused
   expect viewer.mei("\tu\t\t") == (2, 1) and viewer.place_of("Noor") == (5, 1)
   expect viewer.mei("u") == (3, 1)
 }
@@ -157,20 +158,21 @@ test "after any keys, u goes to the spot of the last morning or says why not, an
     if app.park.mornings_done > mornings { stood = app.park.formation.spots }
 
     // It's pressed in a copy, so that the viewer's own moves add up.
-    var trial = Viewer { ..Viewer(), app }
+    var trial = viewer.twin()
     after = trial.press("u")
-    var expected = copy app.park.formation.spots
-    var lines = screen.lines().map(line => "{line}")
+    var expected = copy app.park.formation.spots, caption = viewer.caption()
     if screen.contains("Placing ") {
       match expected.find(stood[app.teacher]) {
         none => expected[app.teacher] = stood[app.teacher]
-        some(other) if other != app.teacher => lines[1] = refusal_of(app.teacher, other)
+        some(other) if other != app.teacher => caption = refusal_of(app.teacher, other)
         else => {}
       }
     }
 
     expect trial.app.park.formation.spots == expected
-    expect after.lines()[..2].join("\n") == lines[..2].join("\n")
-    if expected == app.park.formation.spots { expect after.lines().join("\n") == lines.join("\n") }
+    expect trial.top_row() == viewer.top_row() and trial.caption() == caption
+    if expected == app.park.formation.spots {
+      expect after == screen.replace(viewer.caption(), caption)
+    }
   }
 }

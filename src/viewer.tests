@@ -5,6 +5,7 @@ import extra/tui { Color, Frame, Style }
 import ./app { App }
 import ./group { Person }
 import ./lawn { Facing, Spot }
+import ./park { Morning }
 import ./routine { Count }
 import ./view
 
@@ -37,6 +38,9 @@ pub fn sure_of_a_mistake() -> Viewer {
   _ = viewer.press(skip_morning.repeat(10))
   viewer
 }
+
+// A copy to try keys in, on a new screen of 80 by 24.
+pub fn Viewer.twin(self) -> Viewer { Viewer { ..Viewer(), app: @app } }
 
 // Returns the text on the screen after these keys are typed.
 pub fn Viewer.press(edit self, keys: Str) -> Text {
@@ -73,9 +77,15 @@ pub fn Viewer.words(edit self, keys: Str = "") -> List<Text> {
   @press(keys).lines()[20..23].filter(line => not line.is_blank()).map(line => "{line}")
 }
 
-pub fn Viewer.heading(edit self, keys: Str = "") -> Text { @press(keys).cut_text("  ").0 }
+pub fn Viewer.top_row(edit self, keys: Str = "") -> Text { @press(keys).lines()[0] }
+
+pub fn Viewer.heading(edit self, keys: Str = "") -> Text { @top_row(keys).cut_text("  ").0 }
 
 pub fn Viewer.caption(edit self, keys: Str = "") -> Text { @press(keys).lines()[1] }
+
+pub fn Viewer.key_line(edit self, keys: Str = "") -> Text { @press(keys).lines()[23] }
+
+pub fn Viewer.last_morning(self) -> Morning { @app.last_morning else panic("no morning has begun") }
 
 pub fn Viewer.spot_of(self, name: Str) -> Spot { @app.park.formation.spots[named(name)] }
 
@@ -149,8 +159,15 @@ pub fn Screen.mark_at(self, spot: Spot) -> Char { @near(spot, 2, -1).glyph }
 // The color of a corner of the spot, where no chest is ever drawn.
 pub fn Screen.ground_at(self, spot: Spot) -> Color { @near(spot, -3, -1).style.background }
 
-// A » goes here.
-pub fn Screen.is_picked_out(self, spot: Spot) -> Bool { @near(spot, -2, -1).glyph == '»' }
+// A » goes here, and moves with someone who steps.
+pub fn Screen.is_picked_out(self, spot: Spot, shift: (Int, Int) = (0, 0)) -> Bool {
+  @near(spot, shift.0 - 2, shift.1 - 1).glyph == '»'
+}
+
+// How many figures are on the lawn.
+pub fn Screen.count_heads(self) -> Int {
+  @rows[2..19].sum(cells => cells[..60].count(cell => cell.glyph is '▲' | '►' | '▼' | '◄'))
+}
 
 // What the chart gives a learner for a move: "habit", "wrong", or else the bar itself.
 pub fn Screen.chart_at(self, learner: Person, count: Count) -> Text {

@@ -64,7 +64,7 @@ test "each move's page says who is copying whom, and who first made their mistak
   var viewer = Viewer(each(1, 2), mornings: 1)
   count = each(4, 7, 10)
   _ = viewer.press("  " + right.repeat(count))
-  round = copy (viewer.app.last_morning else panic("a morning has begun"))[count]
+  round = copy viewer.last_morning()[count]
   for person, action in round.actions {
     text = viewer.press(down)
     expect text.contains("{group.name(person)} waits") == (action is none)
