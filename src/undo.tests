@@ -1,6 +1,6 @@
 // u sends the chosen teacher back to where they last stood.
 import ./group { Person }
-import ./viewer { Viewer, down, left, right, skip_morning, up }
+import ./viewer { Keystroke, Viewer, down, left, right, skip_morning }
 
 // These leave Mei chosen in park 9, with Noor on her spot.
 const taking_meis_spot = "{left}\t{left}{left}\t\t"
@@ -122,38 +122,16 @@ test "two teachers who have swapped spots can go back once one steps aside" {
   expect viewer.mei("{left}\t\tu\tu") == (3, 1) and viewer.place_of("Noor") == (5, 1)
 }
 
-// The teachers start in one row, so with these they often take each other's spots.
-const some_keys: List<Text> = [
-  left,
-  right,
-  left + left,
-  up,
-  down,
-  "\t",
-  "\t\t",
-  "b",
-  "f",
-  "t",
-  ".",
-  " ",
-  "\r",
-  "r",
-  "m",
-  "?",
-]
-
-type KeyChoice = Int where 0 <= it < 16
-
 test "after any keys, u goes to the spot of the last morning or says why not, and does no more" (
   seed: Int,
-  choices: List<KeyChoice>,
+  strokes: List<Keystroke>,
 ) {
   set_time_limit(120s)
   var viewer = Viewer(seed)
   var stood = copy viewer.app.park.formation.spots
-  for choice in choices.first_items(20) {
+  for stroke in strokes.first_items(25) {
     mornings = viewer.app.park.mornings_done
-    screen = viewer.press(some_keys[choice])
+    screen = viewer.press(stroke.keys)
     app = viewer.app
     if app.park.mornings_done > mornings { stood = app.park.formation.spots }
 

@@ -1,7 +1,7 @@
 import ./forecast { Forecast }
 import ./group
 import ./lawn { Spot }
-import ./viewer { Viewer, down, left, named, right, skip_morning, up }
+import ./viewer { Keystroke, Viewer, down, left, named, right, skip_morning, up }
 
 test "the arrows move the chosen teacher" {
   var viewer = Viewer()
@@ -163,30 +163,8 @@ test "the morning waits while the help is open" {
   expect viewer.session.has_quit()
 }
 
-const all_keys: List<Text> = [
-  " ",
-  "\r",
-  "\t",
-  "t",
-  "m",
-  "r",
-  "+",
-  "-",
-  "?",
-  "f",
-  "b",
-  "u",
-  ",",
-  ".",
-  up,
-  down,
-  left,
-  right,
-]
-
-type KeyChoice = Int where 0 <= it < 18
 type Extent = Int where 0 <= it <= 110
-type Gesture = press(KeyChoice) | wait | resize(Extent, Extent)
+type Gesture = press(Keystroke) | wait | resize(Extent, Extent)
 
 test "whatever the viewer does, only teachers move, and only between mornings" (
   seed: Int,
@@ -197,7 +175,7 @@ test "whatever the viewer does, only teachers move, and only between mornings" (
   for gesture in gestures.first_items(25) {
     before = copy viewer.app
     match gesture {
-      :press(choice) => _ = viewer.press(all_keys[choice])
+      :press(stroke) => _ = viewer.press(stroke.keys)
       :wait => _ = viewer.wait(180ms)
       :resize(columns, rows) => viewer.session.resize((columns, rows / 3))
     }

@@ -17,6 +17,31 @@ pub const left = "\x1b[D"
 // Space begins a morning, and Enter skips the rest of it.
 pub const skip_morning = " \r"
 
+// What a test with generated inputs may type. The teachers start in one row, so with the doubled
+// keys they often take each other's spots.
+pub table Keystroke | keys: Str {
+  left_arrow        | left
+  right_arrow       | right
+  left_twice        | left + left
+  up_arrow          | up
+  down_arrow        | down
+  tab               | "\t"
+  tab_twice         | "\t\t"
+  space             | " "
+  enter             | "\r"
+  best_spot         | "b"
+  forecast          | "f"
+  turn              | "t"
+  replay            | "r"
+  mistakes          | "m"
+  undo              | "u"
+  next_move         | "."
+  previous_move     | ","
+  faster            | "+"
+  slower            | "-"
+  help              | "?"
+}
+
 pub fn named(name: Str) -> Person {
   List.filled_by(group.size, person => group.name(person)).find(name) else panic("nobody is {name}")
 }
