@@ -1,12 +1,29 @@
 import random
-import ./viewer { Screen, Viewer, sure_of_a_mistake }
+import ./lawn { Spot }
 import ./routine
+import ./viewer { Screen, Viewer, down, left, right, skip_morning, sure_of_a_mistake, up }
+
+test "the arrows move the chosen teacher" {
+  var viewer = Viewer()
+  expect viewer.press("").contains("Placing Mei")
+  expect viewer.press("{left}{left}{down}{down}{up}\t\t{right}").contains("Placing Otto")
+  expect viewer.app.park.formation.spots[..3]
+    == [Spot { x: 0, y: 1 }, Spot { x: 4, y: 0 }, Spot { x: 7, y: 0 }]
+}
+
+test "the preview shows that nobody can follow teachers who are behind them" {
+  var viewer = Viewer()
+  screen = viewer.press("tt")
+  expect screen.contains("faced the gate") and screen.contains("pond 12,")
+  expect screen.contains("gate 0,") and screen.count("▼ ?") == 12
+  expect not viewer.press(down.repeat(4)).contains("gate 0,")
+}
 
 test "the preview shows who could follow whom, whatever the learners have come to know" {
   var app = App(each(1, 2))
   for _ in 0..each(0..4) { app.turn_preview() }
   (scene, round) = (preview(app), app.park.preview(app.preview))
-  var lines = List<(lawn.Spot, lawn.Spot)>()
+  var lines = List<(Spot, Spot)>()
   for person, performer in round.people {
     expect performer.spot == app.park.formation.spots[person] and performer.facing == app.preview
     expect scene.figures[person].is_waiting == (round.actions[person] is none)
@@ -18,6 +35,15 @@ test "the preview shows who could follow whom, whatever the learners have come t
   expect scene.threads.map(thread => (thread.from, thread.to)) == lines
   for _ in 0..6 { app.begin_morning() }
   expect preview(app) == scene
+}
+
+test "between mornings, the screen says how much has been learned" {
+  var viewer = Viewer(1, mornings: 1)
+  screen = viewer.press("")
+  expect screen.contains("What they remember") and screen.contains("is 0% learned")
+  screen_later = viewer.press(skip_morning.repeat(7))
+  expect screen_later.contains("is {viewer.app.park.progress().right * 100 / 156}% learned")
+  expect not screen_later.contains("is 0% learned")
 }
 
 test "a group that's sure of a mistake isn't said to know the routine by heart" {

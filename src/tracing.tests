@@ -2,6 +2,31 @@ import ./lawn { Facing }
 import ./park { Morning }
 import ./viewer { Viewer, chest, down, left, named, right, skip_morning }
 
+test "there's nothing to trace before the first morning" {
+  var viewer = Viewer()
+  screen = viewer.press("m")
+  expect screen.contains("Before morning 1") and not screen.contains("m mistakes")
+}
+
+test "the screen names whoever first made each mistake" {
+  var viewer = Viewer(each(1..=3), mornings: 4)
+  expect viewer.press("").contains("r replay  m mistakes  q quit")
+  mistakes = viewer.app.mistakes()
+  var screen = viewer.press("m")
+  for entry in mistakes {
+    expect screen.contains("Move {entry.count + 1}: ")
+    expect screen.contains(
+      "First made by {group.name(entry.origin.person)} on morning {entry.origin.morning}"
+    )
+    screen = viewer.press(right)
+  }
+
+  expect screen.contains("Mistake 1 of {mistakes.size}")
+  replayed = viewer.press("r")
+  expect replayed.contains("Morning 4, paused")
+    and replayed.contains("Move {mistakes[0].count + 1} of 13")
+}
+
 // Whether a cell is on the straight line between two people, give or take one.
 fn is_between(cell: (Int, Int), from: Spot, to: Spot) -> Bool {
   (start, end) = (chest(from), chest(to))

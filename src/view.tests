@@ -1,23 +1,6 @@
 import ./forecast { Forecast }
 import ./group
-import ./lawn { Spot }
-import ./viewer { Keystroke, Viewer, down, left, named, right, skip_morning, up }
-
-test "the arrows move the chosen teacher" {
-  var viewer = Viewer()
-  expect viewer.press("").contains("Placing Mei")
-  expect viewer.press("{left}{left}{down}{down}{up}\t\t{right}").contains("Placing Otto")
-  expect viewer.app.park.formation.spots[..3]
-    == [Spot { x: 0, y: 1 }, Spot { x: 4, y: 0 }, Spot { x: 7, y: 0 }]
-}
-
-test "the preview shows that nobody can follow teachers who are behind them" {
-  var viewer = Viewer()
-  screen = viewer.press("tt")
-  expect screen.contains("faced the gate") and screen.contains("pond 12,")
-  expect screen.contains("gate 0,") and screen.count("▼ ?") == 12
-  expect not viewer.press(down.repeat(4)).contains("gate 0,")
-}
+import ./viewer { Keystroke, Viewer, skip_morning }
 
 test "a small terminal is told what's needed" {
   var viewer = Viewer(size: (48, 10))
@@ -59,98 +42,6 @@ test "a forecast's chart has all of the learners or isn't there" {
   screen = viewer.press("f")
   expect screen.starts_with("Forecast of morning 1 ")
   expect screen.contains("Lena +") == (columns >= 69 and rows >= 21)
-}
-
-test "a morning plays to its end, and after Enter the teachers can be moved again" {
-  var viewer = Viewer()
-  expect viewer.press(" ").contains("Move 1 of 13")
-  expect viewer.wait(3s).contains("Move 2 of 13")
-  expect viewer.wait(50s).contains("Morning 1, over")
-  expect viewer.press("\r").contains("Before morning 2")
-}
-
-test "a paused morning stands still, and the arrows go through its moves" {
-  var viewer = Viewer()
-  screen = viewer.press("  {right}{right}{right}{left}")
-  expect screen.contains("paused") and screen.contains("Move 3 of 13: Turn to the")
-  expect viewer.wait(2s) == screen
-  expect viewer.app.park.formation == Viewer().app.park.formation
-}
-
-test "skipping or replaying a morning doesn't change what's learned" {
-  var skipper = Viewer(), watcher = Viewer()
-  _ = skipper.press("r{skip_morning}")
-  expect watcher.press(" +\rr").contains("Morning 1, double speed")
-  _ = watcher.wait(1s)
-  expect skipper.press(skip_morning) == watcher.press("\r{skip_morning}")
-  expect skipper.app.last_morning == watcher.app.last_morning
-}
-
-test "up and down go through the people, and back to the whole group" {
-  var viewer = Viewer()
-  expect viewer.press("  {left}").contains("Leading: ")
-  expect viewer.press(down).contains("Mei knows the routine by heart.")
-  expect viewer.press(up).contains("Leading: ")
-  expect viewer.press(up).contains("Lena copies ")
-}
-
-test "between mornings, the screen says how much has been learned" {
-  var viewer = Viewer(1, mornings: 1)
-  screen = viewer.press("")
-  expect screen.contains("What they remember") and screen.contains("is 0% learned")
-  screen_later = viewer.press(skip_morning.repeat(7))
-  expect screen_later.contains("is {viewer.app.park.progress().right * 100 / 156}% learned")
-  expect not screen_later.contains("is 0% learned")
-}
-
-// What the chart shows of move 8, for each of these learners.
-fn eighth_move(edit viewer: Viewer, names: [Text]) -> List<Text> {
-  screen = viewer.look()
-  names.map(name => screen.chart_at(named(name), 7))
-}
-
-test "a wrong guess becomes a habit for those who copy it, and not for its maker" {
-  var viewer = Viewer(1, mornings: 3)
-  expect eighth_move(edit viewer, ["Dev", "Ivo", "Finn"]) == ["wrong", "wrong", "wrong"]
-  for _ in 4..=12 {
-    _ = viewer.press(skip_morning)
-    expect eighth_move(edit viewer, ["Dev", "Ivo", "Finn"]) == ["habit", "habit", "wrong"]
-  }
-
-  expect viewer.open_trace(8, "Finn", 1).contains("First made by Finn on morning 1")
-}
-
-test "one right copy replaces a mistake that was never copied, however old it is" {
-  var viewer = Viewer(1, mornings: 12)
-  _ = viewer.press("\t{down}")
-  expect viewer.press("  " + right.repeat(7) + down.repeat(9)).contains("Finn copies Noor.")
-  _ = viewer.press("\r")
-  expect eighth_move(edit viewer, ["Dev", "Ivo", "Finn"]) == ["habit", "habit", "▁"]
-}
-
-test "there's nothing to trace before the first morning" {
-  var viewer = Viewer()
-  screen = viewer.press("m")
-  expect screen.contains("Before morning 1") and not screen.contains("m mistakes")
-}
-
-test "the screen names whoever first made each mistake" {
-  var viewer = Viewer(each(1..=3), mornings: 4)
-  expect viewer.press("").contains("r replay  m mistakes  q quit")
-  mistakes = viewer.app.mistakes()
-  var screen = viewer.press("m")
-  for entry in mistakes {
-    expect screen.contains("Move {entry.count + 1}: ")
-    expect screen.contains(
-      "First made by {group.name(entry.origin.person)} on morning {entry.origin.morning}"
-    )
-    screen = viewer.press(right)
-  }
-
-  expect screen.contains("Mistake 1 of {mistakes.size}")
-  replayed = viewer.press("r")
-  expect replayed.contains("Morning 4, paused")
-    and replayed.contains("Move {mistakes[0].count + 1} of 13")
 }
 
 test "the morning waits while the help is open" {

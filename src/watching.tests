@@ -1,5 +1,38 @@
 import ./lawn { Facing }
-import ./viewer { Viewer, down, left, right }
+import ./viewer { Viewer, down, left, right, skip_morning, up }
+
+test "a morning plays to its end, and after Enter the teachers can be moved again" {
+  var viewer = Viewer()
+  expect viewer.press(" ").contains("Move 1 of 13")
+  expect viewer.wait(3s).contains("Move 2 of 13")
+  expect viewer.wait(50s).contains("Morning 1, over")
+  expect viewer.press("\r").contains("Before morning 2")
+}
+
+test "a paused morning stands still, and the arrows go through its moves" {
+  var viewer = Viewer()
+  screen = viewer.press("  {right}{right}{right}{left}")
+  expect screen.contains("paused") and screen.contains("Move 3 of 13: Turn to the")
+  expect viewer.wait(2s) == screen
+  expect viewer.app.park.formation == Viewer().app.park.formation
+}
+
+test "skipping or replaying a morning doesn't change what's learned" {
+  var skipper = Viewer(), watcher = Viewer()
+  _ = skipper.press("r{skip_morning}")
+  expect watcher.press(" +\rr").contains("Morning 1, double speed")
+  _ = watcher.wait(1s)
+  expect skipper.press(skip_morning) == watcher.press("\r{skip_morning}")
+  expect skipper.app.last_morning == watcher.app.last_morning
+}
+
+test "up and down go through the people, and back to the whole group" {
+  var viewer = Viewer()
+  expect viewer.press("  {left}").contains("Leading: ")
+  expect viewer.press(down).contains("Mei knows the routine by heart.")
+  expect viewer.press(up).contains("Leading: ")
+  expect viewer.press(up).contains("Lena copies ")
+}
 
 fn standing(person: Person, facing: Facing) -> List<Text> {
   head = match facing {
