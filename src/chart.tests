@@ -1,4 +1,5 @@
 import ./samples { park_after, recalls, slip_by }
+import ./viewer { Viewer }
 
 fn picture(chart: Chart) -> Text {
   var frame = Frame.new((width, 17))
@@ -36,4 +37,16 @@ test "a forecast's chart has a title, a mark for each move and a key" {
   rows = picture(of_forecast(park.routine, park.forecast(), 3)).lines().map(row => "{row.trim()}")
   expect rows[0] == "If nobody slips" and rows[9] == "Hana ▇▇▇??!!!+▇▇+▇"
   expect rows[15..] == ["+ helped  ? waiting", "! wrong   ▇ known"]
+}
+
+test "the chart has a symbol for each move above it, and a key below" {
+  park = Park(9)
+  rows = picture(Chart(park)).lines().map(row => "{row.trim()}")
+  expect rows[1] == "↑o►↓o▼o←◄→o▲o"
+  expect park.routine[7].title() == "Drift Left" and park.routine[9].title() == "Drift Right"
+  expect rows[15..] == ["▃ hazy   ▇ sure", "! wrong  ! habit"]
+
+  var viewer = Viewer(9)
+  screen = viewer.press("")
+  expect [1, 15, 16].all(row => screen.contains(rows[row]))
 }

@@ -8,15 +8,6 @@ fn Viewer.facing_of(edit self, name: Str) -> Facing {
   @look().facing_of(named(name), @spot_of(name))
 }
 
-// Those who have a ? beside their heads.
-fn Viewer.waiting(edit self) -> Text {
-  screen = @look()
-  List
-    .filled_by(group.size, person => group.name(person))
-    .filter(name => screen.mark_at(@spot_of(name)) == '?')
-    .join(", ")
-}
-
 // The teachers who have a » beside their heads, wherever a step has taken them.
 fn Viewer.picked_out(edit self) -> Text {
   screen = @look()
@@ -44,7 +35,7 @@ test "a forecast opens on the first trouble, and says who is stuck" {
   screen = viewer.press("f")
   expect screen.starts_with("Forecast of morning 9 ") and screen.contains("Hana ▇▇▇??!!!+▇▇+▇")
   expect viewer.caption() == "Placing Mei. Move 4 of 13: Ebb Backward"
-  expect viewer.waiting() == "Finn, Hana, Ivo, Kit"
+  expect viewer.marked_with('?') == "Finn, Hana, Ivo, Kit"
   expect viewer.words() == [
     "If nobody slips: 2 helped, 46 waiting, 12 wrong, 96 known.",
     "With Mei on the best spot: 23 helped.",
@@ -131,7 +122,7 @@ test "a real slip can spoil a forecast, but a forecast changes nothing" {
     if viewer.caption(".").contains("Move 7 of 13") { break }
   }
 
-  expect viewer.facing_of("Hana") == :south and viewer.waiting().contains("Hana")
+  expect viewer.facing_of("Hana") == :south and viewer.marked_with('?').contains("Hana")
 
   expect viewer.press("  " + right.repeat(5) + down.repeat(11))
     .contains("goes by a hazy memory.\nMistake: Turn to the pond, first made by Hana on morning 1")

@@ -284,6 +284,28 @@ test "r replays the same wrong turn from another maker, who did make it on the l
   expect viewer.words().has("Mistake: Turn to the pond, from Cleo on morning 2")
 }
 
+test "after r, the words are still about whoever was chosen, and not the traced maker" {
+  var viewer = Viewer(30, mornings: 2)
+  expect viewer.heading("r{down}\rm{right}r") == "Morning 2, paused"
+  expect viewer.caption() == "Move 6 of 13: Turn to the gate"
+  expect viewer.marked_with('!') == "Ada, Cleo"
+  expect viewer.words() == ["Mei knows the routine by heart."]
+}
+
+test "after r, a long list of makers is cut short as in any replay" {
+  var viewer = Viewer(15, mornings: 2)
+  expect viewer.heading("m" + right.repeat(6)) == "Mistake 7 of 8"
+  expect viewer.words()[0] == "First made by Ivo on morning 1"
+  expect viewer.caption("r").starts_with("Move 8 of 13") and viewer.marked_with('!').contains("Ivo")
+
+  words = viewer.words()
+  expect words[..2] == ["Leading: Finn (4), Hana (3)", "Waiting: Lena"]
+  expect words[2].starts_with(
+    "Mistake: Hail the Ferry, from Finn on morning 2, Dev on morning 2, Ivo on"
+  )
+  expect words[2].ends_with("…")
+}
+
 // Tries r in each trace, and returns how many of the mistakes aren't in the replay.
 fn check_replays(edit viewer: Viewer) -> Int {
   var missing = 0

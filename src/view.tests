@@ -7,6 +7,19 @@ test "a small terminal is told what's needed" {
   expect viewer.press("").contains("needs 49 columns and 19 rows")
 }
 
+test "the lawn is shown from 49 by 19" {
+  var too_short = Viewer(9, (80, 18)), smallest = Viewer(9, (49, 19))
+  expect too_short.press("").trim() == "The park needs 49 columns and 19 rows. q quits."
+  expect smallest.heading() == "Before morning 1"
+  expect smallest.press("").contains(" pond ") and smallest.press("").contains(" gate ")
+}
+
+test "the top row has the title and the park's number from 80 columns" {
+  (columns, title) = each((79, ""), (80, "Follow Whoever You Can See · park 9 "))
+  var viewer = Viewer(9, (columns, 24))
+  expect viewer.top_row().words().list().join(" ") == "Before morning 1 {title}? help"
+}
+
 test "the chart is shown from 69 columns" {
   columns = each(68, 69)
   var viewer = Viewer(size: (columns, 24))

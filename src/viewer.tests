@@ -119,6 +119,16 @@ pub fn Viewer.place_of(self, name: Str) -> (Int, Int) {
   (@spot_of(name).x + 1, @spot_of(name).y + 1)
 }
 
+// Those who have this mark beside their heads, wherever a step has taken them.
+pub fn Viewer.marked_with(edit self, mark: Char) -> Text {
+  (screen, spots) = (@look(), @app.park.formation.spots)
+  List
+    .filled_by(group.size, person => person)
+    .filter(person => screen.mark_at(spots[person], screen.shift_of(person, spots[person])) == mark)
+    .map(person => group.name(person))
+    .join(", ")
+}
+
 data Cell { glyph: Char = ' ', style: Style = Style {} }
 
 // A screen of 80 by 24, on which each spot is 6 cells wide and 3 tall.
@@ -178,8 +188,10 @@ pub fn Screen.facing_of(self, person: Person, spot: Spot) -> Facing {
   }
 }
 
-// A ? or a ! goes here.
-pub fn Screen.mark_at(self, spot: Spot) -> Char { @near(spot, 2, -1).glyph }
+// A ? or a ! goes here, and moves with someone who steps.
+pub fn Screen.mark_at(self, spot: Spot, shift: (Int, Int) = (0, 0)) -> Char {
+  @near(spot, shift.0 + 2, shift.1 - 1).glyph
+}
 
 // The color of a corner of the spot, where no chest is ever drawn.
 pub fn Screen.ground_at(self, spot: Spot) -> Color { @near(spot, -3, -1).style.background }
@@ -203,6 +215,27 @@ pub fn Screen.chart_at(self, learner: Person, count: Count) -> Text {
 // The moves whose symbols stand out at the top of the chart.
 pub fn Screen.highlighted_moves(self) -> List<Int> {
   List.filled_by(routine.length, count => count).filter(count => @rows[3][66 + count].style.reverse)
+}
+
+// The learners whose names stand out in the chart.
+pub fn Screen.highlighted_names(self) -> List<Text> {
+  @rows[4..16]
+    .map(
+      cells => cells[60..66].filter(cell => cell.style.reverse).map(cell => "{cell.glyph}").join("")
+    )
+    .filter(name => not name.is_empty())
+}
+
+// The column and row of each cell that shows this, counted from 1.
+pub fn Screen.places_of(self, glyph: Char) -> List<(Int, Int)> {
+  var places = List<(Int, Int)>()
+  for row, cells in @rows {
+    for column, cell in cells {
+      if cell.glyph == glyph { places.push((column + 1, row + 1)) }
+    }
+  }
+
+  places
 }
 
 // The column and row of each cell that's part of a dotted line.

@@ -163,3 +163,19 @@ test "at the end of a replay, an arrow pauses it and moves no teacher, and Space
   expect viewer.wait(10s) == ending and viewer.heading() == "Morning 1, over"
   expect viewer.heading("\r") == "Before morning 2" and viewer.place_of("Mei") == (3, 1)
 }
+
+test "when all are sure of a move, nobody leads, and the chart picks out whoever is chosen" {
+  var viewer = Viewer(9, mornings: 8)
+  expect viewer.words("  {left}") == ["Everyone starts together."]
+  expect viewer.look().highlighted_names() == []
+  expect viewer.words(down.repeat(4)) == ["Ada is sure of this move, and needs nobody."]
+  expect viewer.look().highlighted_names() == ["Ada"]
+}
+
+test "the sun climbs as the morning goes on" {
+  var viewer = Viewer(9)
+  for (keys, row) in [("  {left}", 18), (right.repeat(6), 11), (right.repeat(6), 5)] {
+    _ = viewer.press(keys)
+    expect viewer.look().places_of('●') == [(58, row)]
+  }
+}
