@@ -51,7 +51,7 @@ pub type App {
     shown.morning == @park.forecast() and forecast.is_best(shown.best, @park, @teacher)
   }
 
-  // The viewer moves only the experienced members, and only between mornings.
+  // The viewer moves only the teachers, and only between mornings.
   claim every method {
     every learner in 3..group.size {
       @park.formation.spots[learner] == (old @park).formation.spots[learner]
@@ -186,7 +186,7 @@ pub fn App.replay(edit self) {
   if @last_morning is some(morning) { @mode = :watching(Playback(morning)) }
 }
 
-pub fn App.go_back(edit self) { @mode = :arranging }
+pub fn App.leave_screen(edit self) { @mode = :arranging }
 
 // These go through the group, with a stop at nobody between the last person and the first.
 pub fn App.watch_next(edit self) { @watched = Person.of((@watched else -1) + 1) }

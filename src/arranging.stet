@@ -116,7 +116,7 @@ fn preview(app: App) -> Scene {
 
   Scene {
     figures: standing,
-    threads: figures.sight_lines(round, Size.largest()),
+    sight_lines: figures.sight_lines(round, Size.largest()),
     selected: app.teacher,
   }
 }

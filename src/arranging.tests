@@ -32,7 +32,7 @@ test "the preview shows who could follow whom, whatever the learners have come t
     }
   }
 
-  expect scene.threads.map(thread => (thread.from, thread.to)) == lines
+  expect scene.sight_lines.map(line => (line.from, line.to)) == lines
   for _ in 0..6 { app.begin_morning() }
   expect preview(app) == scene
 }
@@ -61,7 +61,7 @@ fn wander(edit app: App, edit rng: random.Rng) {
   }
 
   app.begin_morning()
-  app.go_back()
+  app.leave_screen()
 }
 
 // How many of the chart's 156 cells have this mark.

@@ -114,7 +114,7 @@ fn draw_outcome_key(edit frame: Frame) {
 
 fn on_night(color: Color) -> Style { Style { color, background: palette.night } }
 
-const hazy = on_night(:rgb(110, 140, 150))
+const hazy = on_night(palette.hazy_memory)
 const sure = on_night(palette.Hesitation.on_time.color)
 const sure_but_wrong = Style { ..on_night(palette.mistake), reverse: true }
 

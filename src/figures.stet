@@ -5,7 +5,7 @@ import ./palette
 import ./playback { Phase }
 import ./round { Round }
 import ./routine { Move, Step }
-import ./scene { Figure, Posture, Thread }
+import ./scene { Figure, Posture, SightLine }
 
 const easing: Posture = ["  o  ", " -#- ", " | | "]
 
@@ -132,15 +132,15 @@ pub fn making(take figure: Figure, move: Move, phase: Phase) -> Figure {
 // A line for each learner who copies. It sets out from the model when they start, and arrives when
 // the learner does. It fades once they've turned, since the model may no longer be in front of
 // them.
-pub fn sight_lines(round: Round, tick: Size, is_turn: Bool = false) -> List<Thread> {
+pub fn sight_lines(round: Round, tick: Size, is_turn: Bool = false) -> List<SightLine> {
   claim shows_copying(result, round, tick)
 
-  var threads = List<Thread>()
+  var lines = List<SightLine>()
   for person, action in round.actions {
     // Lines are only added, so everyone who has been given one still has it.
     invariant every learner in 0..person {
       if has_seen_model_move(round, learner, tick) {
-        any thread in threads { is_line_to(thread, round, learner, tick) }
+        any line in lines { is_line_to(line, round, learner, tick) }
       }
     }
 
@@ -150,7 +150,7 @@ pub fn sight_lines(round: Round, tick: Size, is_turn: Bool = false) -> List<Thre
     if tick <= example.cue.start { continue }
 
     has_turned = is_turn and playback.phase(round, person, tick) is not :still | :easing_in
-    threads.push(Thread {
+    lines.push(SightLine {
       from: round.people[model].spot,
       to: round.people[person].spot,
       color: if has_turned {
@@ -164,17 +164,17 @@ pub fn sight_lines(round: Round, tick: Size, is_turn: Bool = false) -> List<Thre
     })
   }
 
-  threads
+  lines
 }
 
 // There's a line to each learner whose model has started, and no other.
-pub spec fn shows_copying(threads: [Thread], round: Round, tick: Int) -> Bool {
-  (every thread in threads {
-    any learner in 0..round.people.size { is_line_to(thread, round, learner, tick) }
+pub spec fn shows_copying(lines: [SightLine], round: Round, tick: Int) -> Bool {
+  (every line in lines {
+    any learner in 0..round.people.size { is_line_to(line, round, learner, tick) }
   })
     and every learner in 0..round.people.size {
       if has_seen_model_move(round, learner, tick) {
-        any thread in threads { is_line_to(thread, round, learner, tick) }
+        any line in lines { is_line_to(line, round, learner, tick) }
       }
     }
 }
@@ -186,10 +186,10 @@ spec fn has_seen_model_move(round: Round, learner: Int, tick: Int) -> Bool {
     and example.cue.start < tick
 }
 
-spec fn is_line_to(thread: Thread, round: Round, learner: Int, tick: Int) -> Bool {
+spec fn is_line_to(line: SightLine, round: Round, learner: Int, tick: Int) -> Bool {
   has_seen_model_move(round, learner, tick)
     and round.actions[learner] is some(done)
     and done.cue.source is :model(model)
-    and thread.from == round.people[model].spot
-    and thread.to == round.people[learner].spot
+    and line.from == round.people[model].spot
+    and line.to == round.people[learner].spot
 }

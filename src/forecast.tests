@@ -66,7 +66,8 @@ test "of spots that tie on both counts, the best is nearest the pond" {
   expect best_placing(park, 0).spot == spot_at(9, 4)
 }
 
-// The ticket's rule, as a sort.
+// Ranks the spots by the most helped moves, then the teacher's own, the fewest wrong moves, the row
+// nearest the pond and the column nearest the pines.
 fn plain_best_spot(park: Park, teacher: Teacher) -> Spot {
   own = park.formation.spots[teacher]
   var ranked = List<(Int, Bool, Int, Int, Int)>()

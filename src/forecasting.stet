@@ -22,7 +22,7 @@ pub fn handle_keys(edit app: App) {
   if arranging.is_pressed(edit app, :char('.')) { app.browse_forecast(1) }
   if arranging.is_pressed(edit app, :char(' ')) { app.begin_morning() }
   for key in closing_keys {
-    if arranging.is_pressed(edit app, key) { app.go_back() }
+    if arranging.is_pressed(edit app, key) { app.leave_screen() }
   }
 }
 
@@ -32,7 +32,7 @@ pub fn describe(app: App, shown: Forecast) -> Page {
     figures.shows_still(result.scene.figures[person], shown.morning[shown.count], person)
   }
 
-  claim figures.shows_copying(result.scene.threads, shown.morning[shown.count], Size.largest())
+  claim figures.shows_copying(result.scene.sight_lines, shown.morning[shown.count], Size.largest())
   claim result.chart.count == shown.count
   claim result.chart.grid is :outcomes(marks) and every learner in 3..group.size {
     every count in 0..routine.length {
@@ -63,7 +63,7 @@ pub fn describe(app: App, shown: Forecast) -> Page {
       else "Placing {name}. Move {shown.count + 1} of {routine.length}: {move.title()}",
     scene: Scene {
       figures: List.filled_by(group.size, person => figures.still(round, move, person)),
-      threads: figures.sight_lines(round, Size.largest()),
+      sight_lines: figures.sight_lines(round, Size.largest()),
       selected: app.teacher,
     },
     chart: chart.of_forecast(app.park.routine, shown.morning, shown.count),

@@ -25,7 +25,7 @@ fn Viewer.shown(self) -> Forecast {
 
 // Whoever is at the other end of the dotted line that leads to this learner.
 fn Viewer.model_of(self, name: Str) -> Text {
-  line = describe(@app, @shown()).scene.threads.first_where(thread => thread.to == @spot_of(name))
+  line = describe(@app, @shown()).scene.sight_lines.first_where(line => line.to == @spot_of(name))
     else panic("{name} copies nobody")
   group.name(@app.park.formation.spots.find(line.from) else panic("a line starts at someone"))
 }
@@ -155,8 +155,8 @@ test "each move is drawn as a morning would show it, with heads as they were whe
     }
 
     // No line fades, since nobody has turned yet.
-    expect page.scene.threads == figures.sight_lines(playback.round(), playback.tick)
-    expect screen.dots().is_empty() == held.threads.is_empty()
+    expect page.scene.sight_lines == figures.sight_lines(playback.round(), playback.tick)
+    expect screen.dots().is_empty() == held.sight_lines.is_empty()
     expect screen.highlighted_moves() == [shown.count]
   }
 }

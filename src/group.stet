@@ -2,7 +2,8 @@
 import random { Rng }
 import ./lawn { Facing, Spot }
 
-// The screen tells people apart by their initials. The experienced members come first.
+// The screen tells people apart by their initials. The teachers come first. They're what SPEC.md
+// calls the experienced members.
 const names: List<Text> = [
   "Mei", "Noor", "Otto",
   "Ada", "Bo", "Cleo", "Dev", "Esi", "Finn", "Gus", "Hana", "Ivo", "Jun", "Kit", "Lena",

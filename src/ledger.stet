@@ -8,8 +8,8 @@ import ./routine { Count }
 pub data Entry {
   count: Count,
   origin: Link,
-  carriers: List<Person> = [],  // who made it on the last morning, or remembers it
-  copies: List<Mistake> = [],   // every history by which it reached them
+  carriers: List<Person> = [],    // who made it on the last morning, or remembers it
+  histories: List<Mistake> = [],  // how each came by it, by slipping or by copying
 }
 
 // One person's mistake in one move.
@@ -43,7 +43,7 @@ spec fn lists_every_mistake(listed: [Entry], park: Park, morning: Morning) -> Bo
 // No history is given, and nobody is named, without cause.
 spec fn lists_nothing_else(listed: [Entry], park: Park, morning: Morning) -> Bool {
   (every entry in listed {
-    every mistake in entry.copies {
+    every mistake in entry.histories {
       mistake.origin == entry.origin and any person in entry.carriers {
         is_real(Sighting { count: entry.count, person, mistake }, park, morning)
       }
@@ -51,7 +51,7 @@ spec fn lists_nothing_else(listed: [Entry], park: Park, morning: Morning) -> Boo
   })
     and every entry in listed {
       every person in entry.carriers {
-        any mistake in entry.copies {
+        any mistake in entry.histories {
           is_real(Sighting { count: entry.count, person, mistake }, park, morning)
         }
       }
@@ -60,7 +60,7 @@ spec fn lists_nothing_else(listed: [Entry], park: Park, morning: Morning) -> Boo
 
 // No entry is empty, and no mistake is split between two, each with only part of its spread.
 spec fn are_distinct_mistakes(listed: [Entry]) -> Bool {
-  (every entry in listed { entry.copies.size > 0 }) and every a in 0..listed.size {
+  (every entry in listed { entry.histories.size > 0 }) and every a in 0..listed.size {
     every b in 0..a {
       listed[a].count != listed[b].count or listed[a].origin != listed[b].origin
     }
@@ -75,7 +75,7 @@ spec fn lists(entry: Entry, seen: Sighting) -> Bool {
   entry.count == seen.count
     and entry.origin == seen.mistake.origin
     and entry.carriers.has(seen.person)
-    and entry.copies.has(seen.mistake)
+    and entry.histories.has(seen.mistake)
 }
 
 fn sightings(park: Park, morning: Morning) -> List<Sighting> {
@@ -115,7 +115,7 @@ fn gather(all_seen: [Sighting]) -> List<Entry> {
   for at, seen in all_seen {
     invariant every key, entry in found { key == (entry.count, entry.origin) }
     invariant every _, entry in found { is_drawn_from(entry, all_seen) }
-    invariant every _, entry in found { entry.copies.size > 0 }
+    invariant every _, entry in found { entry.histories.size > 0 }
     invariant every earlier in all_seen[..at] {
       found.get((earlier.count, earlier.mistake.origin)) is some(entry) and lists(entry, earlier)
     }
@@ -123,14 +123,14 @@ fn gather(all_seen: [Sighting]) -> List<Entry> {
     (count, origin) = (seen.count, seen.mistake.origin)
     edit entry = found.get_or_insert((count, origin), Entry { count, origin })
     entry.carriers.push_unique(seen.person)
-    entry.copies.push_unique(seen.mistake)
+    entry.histories.push_unique(seen.mistake)
   }
 
   found.values()
 }
 
 spec fn is_drawn_from(entry: Entry, all_seen: [Sighting]) -> Bool {
-  (every mistake in entry.copies {
+  (every mistake in entry.histories {
     any seen in all_seen { seen.mistake == mistake and lists(entry, seen) }
   })
     and every person in entry.carriers {
@@ -148,18 +148,20 @@ pub spec fn is_made_in(entry: Entry, morning: Morning) -> Bool {
 // Each pair of a model and a learner that the mistake passed between.
 pub fn Entry.hops(self) -> List<(Person, Person)> {
   claim every from: Person {
-    every to: Person { result.has((from, to)) == passed_between(@copies, from, to) }
+    every to: Person {
+      result.has((from, to)) == passed_between(@histories, from, to)
+    }
   }
 
   var hops = List<(Person, Person)>()
-  for done, mistake in @copies {
+  for done, mistake in @histories {
     var model = mistake.origin.person
     for at, copier in mistake.copiers {
       invariant model == history.link_at(mistake, at).person
       invariant every from: Person {
         every to: Person {
           hops.has((from, to))
-            == (passed_between(@copies[..done], from, to) or has_hop(mistake, at, from, to))
+            == (passed_between(@histories[..done], from, to) or has_hop(mistake, at, from, to))
         }
       }
 
@@ -171,8 +173,8 @@ pub fn Entry.hops(self) -> List<(Person, Person)> {
   hops
 }
 
-pub spec fn passed_between(copies: [Mistake], from: Int, to: Int) -> Bool {
-  any mistake in copies { has_hop(mistake, mistake.copiers.size, from, to) }
+pub spec fn passed_between(histories: [Mistake], from: Int, to: Int) -> Bool {
+  any mistake in histories { has_hop(mistake, mistake.copiers.size, from, to) }
 }
 
 // Whether it passed between these two in its first `hops` hops.
@@ -185,24 +187,24 @@ spec fn has_hop(mistake: Mistake, hops: Int, from: Int, to: Int) -> Bool {
 // The last time that the histories have someone make or catch the mistake, if they ever do.
 pub fn Entry.last_link(self, person: Person) -> Link? {
   claim match result {
-    some(link) => link.person == person and is_last_link(@copies, link)
-    none => every link: Link { link.person != person or not has_link(@copies, link) }
+    some(link) => link.person == person and is_last_link(@histories, link)
+    none => every link: Link { link.person != person or not has_link(@histories, link) }
   }
 
-  @copies
+  @histories
     .flat_map(mistake => [mistake.origin] + mistake.copiers)
     .filter(link => link.person == person)
     .max_by(link => link.morning)
 }
 
 // One of these histories has that person make or catch the mistake on that morning.
-pub spec fn has_link(copies: [Mistake], link: Link) -> Bool {
-  any mistake in copies { mistake.origin == link or mistake.copiers.has(link) }
+pub spec fn has_link(histories: [Mistake], link: Link) -> Bool {
+  any mistake in histories { mistake.origin == link or mistake.copiers.has(link) }
 }
 
 // And none of them gives that person a later morning.
-pub spec fn is_last_link(copies: [Mistake], link: Link) -> Bool {
-  has_link(copies, link) and every other: Link {
-    if has_link(copies, other) and other.person == link.person { other.morning <= link.morning }
+pub spec fn is_last_link(histories: [Mistake], link: Link) -> Bool {
+  has_link(histories, link) and every other: Link {
+    if has_link(histories, other) and other.person == link.person { other.morning <= link.morning }
   }
 }

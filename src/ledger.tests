@@ -24,10 +24,10 @@ test "every mistake that's made or remembered is listed once, under its origin, 
 }
 
 test "histories that share a beginning make a tree" {
-  copies: List<Mistake> = [
+  histories: List<Mistake> = [
     Mistake { origin: link(0), copiers: [link(1), link(2)] },
     Mistake { origin: link(0), copiers: [link(1), link(3)] },
   ]
 
-  expect Entry { count: 0, origin: link(0), copies }.hops() == [(0, 1), (1, 2), (1, 3)]
+  expect Entry { count: 0, origin: link(0), histories }.hops() == [(0, 1), (1, 2), (1, 3)]
 }

@@ -8,6 +8,11 @@ pub const faint: Color = :rgb(135, 140, 145)
 pub const faded: Color = :rgb(80, 104, 104)
 pub const teacher: Color = :rgb(255, 255, 255)
 pub const mistake: Color = :rgb(255, 110, 230)
+pub const hazy_memory: Color = :rgb(110, 140, 150)
+
+// The ground under whoever is chosen, and that of the spots that they can see.
+pub const chosen_spot: Color = :rgb(66, 84, 74)
+pub const lit_spot: Color = :rgb(46, 68, 46)
 
 pub table Hesitation | color: Color        | title: Str {
   on_time            | :rgb(120, 235, 200) | "on time"

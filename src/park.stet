@@ -225,7 +225,7 @@ pub fn Park.practice(edit self) -> Morning {
   claim @past == old @past + [result]
   claim is_morning_traced(result, @past)
 
-  // The experienced members do every move right, and on the count.
+  // The teachers do every move right, and on the count.
   claim every count in 0..routine.length {
     every teacher in 0..3 {
       result[count].actions[teacher] is some(done)

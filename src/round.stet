@@ -463,7 +463,7 @@ fn guessing_time(people: [Performer], who: Size) -> Size {
   time
 }
 
-// A wrong habit gives way to an experienced member who stands close by, in plain view.
+// A wrong habit gives way to a teacher who stands close by, in plain view.
 fn is_contradicted(people: [Performer], who: Size, kept: Memory) -> Bool {
   require who < people.size
   claim result == (kept.version is :wrong(_) and sees_close_teacher(people, who))

@@ -21,12 +21,12 @@ pub data Figure {
   is_mistaken: Bool = false,
 }
 
-// A dotted line from one person to another, of which the first `fraction` is drawn.
-pub data Thread { from: Spot, to: Spot, color: Color, fraction: F64 = 1.0 }
+// A dotted line from a model to someone who copies them, of which the first `fraction` is drawn.
+pub data SightLine { from: Spot, to: Spot, color: Color, fraction: F64 = 1.0 }
 
 pub data Scene {
   figures: List<Figure>,
-  threads: List<Thread> = [],
+  sight_lines: List<SightLine> = [],
   selected: Person? = none,
   in_view: List<Spot> = [],  // these are lit up
   daylight: F64 = 0.0,       // from 0, before dawn, to 1
@@ -95,7 +95,7 @@ pub fn Scene.draw(self, edit frame: Frame) {
   @draw_landmarks(edit frame, layout)
   spaced = @with_room_for_all(layout)
   strokes = spaced.figures.flat_map(figure => @strokes(layout, figure))
-  spaced.draw_threads(edit frame, layout, Set.of(strokes.map(stroke => stroke.cell)))
+  spaced.draw_sight_lines(edit frame, layout, Set.of(strokes.map(stroke => stroke.cell)))
   for stroke in strokes {
     @paint(edit frame, layout, stroke.cell.0, stroke.cell.1, stroke.glyph, stroke.style)
   }
@@ -140,20 +140,20 @@ fn Scene.paint(
 }
 
 fn Scene.ground(self, layout: Layout, column: Int, row: Int) -> Color {
-  if row < layout.top { return @lit((18, 34, 66), (34, 70, 112)) }
-  if row >= layout.bottom() { return @lit((44, 40, 38), (74, 64, 52)) }
-  if column < layout.left { return @lit((8, 24, 20), (12, 38, 24)) }
-  spot = layout.spot_at(column, row) else return @lit((84, 48, 76), (176, 96, 48))
+  if row < layout.top { return @in_daylight((18, 34, 66), (34, 70, 112)) }
+  if row >= layout.bottom() { return @in_daylight((44, 40, 38), (74, 64, 52)) }
+  if column < layout.left { return @in_daylight((8, 24, 20), (12, 38, 24)) }
+  spot = layout.spot_at(column, row) else return @in_daylight((84, 48, 76), (176, 96, 48))
   if @figures.any(figure => figure.spot == spot and @selected == figure.person) {
-    return :rgb(66, 84, 74)
+    return palette.chosen_spot
   }
 
-  if @in_view.has(spot) { return :rgb(46, 68, 46) }
-  @lit((20, 34, 32), (26, 48, 32))
+  if @in_view.has(spot) { return palette.lit_spot }
+  @in_daylight((20, 34, 32), (26, 48, 32))
 }
 
 // Blends the color that something has before dawn with the one that it has in the sun.
-fn Scene.lit(self, dark: (Int, Int, Int), bright: (Int, Int, Int)) -> Color {
+fn Scene.in_daylight(self, dark: (Int, Int, Int), bright: (Int, Int, Int)) -> Color {
   :rgb(@blend(dark.0, bright.0), @blend(dark.1, bright.1), @blend(dark.2, bright.2))
 }
 
@@ -203,26 +203,26 @@ fn Scene.draw_landmarks(self, edit frame: Frame, layout: Layout) {
 // A braille character has two columns of four dots, with a bit for each.
 const braille_bits: [[u32; 4]; 2] = [[1, 2, 4, 64], [8, 16, 32, 128]]
 
-// One dot of a thread, which is `fraction` of the way along it.
+// One dot of a sight line, which is `fraction` of the way along it.
 data Dot { cell: (Int, Int), bit: u32, fraction: F64 }
 
 // `taken` has the cells that the figures are painted on.
-fn Scene.draw_threads(self, edit frame: Frame, layout: Layout, taken: Set<(Int, Int)>) {
+fn Scene.draw_sight_lines(self, edit frame: Frame, layout: Layout, taken: Set<(Int, Int)>) {
   var patterns = Map<(Int, Int), u32>()
-  for thread in @threads {
-    for dot in @visible_dots(layout, thread, taken) {
-      if dot.fraction > thread.fraction { break }
+  for line in @sight_lines {
+    for dot in @visible_dots(layout, line, taken) {
+      if dot.fraction > line.fraction { break }
 
       edit bits = patterns.get_or_insert(dot.cell, 0)
       bits |= dot.bit
       glyph = Char.of(0x2800 + bits) else panic("every pattern of dots is a character")
-      @paint(edit frame, layout, dot.cell.0, dot.cell.1, "{glyph}", Style { color: thread.color })
+      @paint(edit frame, layout, dot.cell.0, dot.cell.1, "{glyph}", Style { color: line.color })
     }
   }
 }
 
-fn Scene.visible_dots(self, layout: Layout, thread: Thread, taken: Set<(Int, Int)>) -> List<Dot> {
-  dots = layout.dots(thread)
+fn Scene.visible_dots(self, layout: Layout, line: SightLine, taken: Set<(Int, Int)>) -> List<Dot> {
+  dots = layout.dots(line)
   clear = dots.filter(dot => {
     not taken.has(dot.cell) and not @figures.any(figure => layout.covers(figure, dot.cell))
   })
@@ -235,8 +235,8 @@ fn Scene.visible_dots(self, layout: Layout, thread: Thread, taken: Set<(Int, Int
   dots.filter(dot => dot.cell == middle).map(dot => Dot { ..dot, cell })
 }
 
-fn Layout.dots(self, thread: Thread) -> List<Dot> {
-  (from, to) = (@center(thread.from), @center(thread.to))
+fn Layout.dots(self, line: SightLine) -> List<Dot> {
+  (from, to) = (@center(line.from), @center(line.to))
   (width, height) = (2 * (to.0 - from.0), 4 * (to.1 - from.1))
   length = max(width.abs(), height.abs())
   var dots = List<Dot>()

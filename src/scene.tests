@@ -35,10 +35,10 @@ test "a frame of any size can be drawn on" {
   expect picture(full_corner(), each(0, 1, 30, 200), each(0, 1, 9, 70)) succeeds
 }
 
-test "a thread is drawn only as far as it has got" {
+test "a sight line is drawn only as far as it has got" {
   (from, to) = (Spot { x: 0, y: 0 }, Spot { x: 4, y: 0 })
   fraction = each(0.5, 1.0)
-  scene = Scene { figures: [], threads: [Thread { from, to, color: palette.ink, fraction }] }
+  scene = Scene { figures: [], sight_lines: [SightLine { from, to, color: palette.ink, fraction }] }
   expect picture(scene, 58, 17)[2].count("⠈") == if fraction < 1.0 { 13 } else { 24 }
 }
 
@@ -151,10 +151,10 @@ test "a line between any two people can be seen, near its course and on nobody" 
   for to, other in crowd.figures {
     if to == from { continue }
 
-    thread = Thread { from: crowd.figures[from].spot, to: other.spot, color: palette.ink }
-    (start, end) = (layout.center(thread.from), layout.center(thread.to))
+    sight_line = SightLine { from: crowd.figures[from].spot, to: other.spot, color: palette.ink }
+    (start, end) = (layout.center(sight_line.from), layout.center(sight_line.to))
     var dots = 0
-    for row, line in glyphs(Scene { ..crowd, threads: [thread] }, columns, rows) {
+    for row, line in glyphs(Scene { ..crowd, sight_lines: [sight_line] }, columns, rows) {
       for column, glyph in line {
         if glyph is not '⠁'..='⣿' { continue }
         dots += 1

@@ -12,14 +12,16 @@ import ./page { Page }
 import ./palette
 import ./park { Park, fits_the_lawn, has_mistake, mistakes_fit_the_lawn, was_facing }
 import ./routine
-import ./scene { Figure, Scene, Thread }
+import ./scene { Figure, Scene, SightLine }
 import ./story
 
 pub fn handle_keys(edit app: App) {
   if ui.is_pressed(:left) { app.browse_mistakes(-1) }
   if ui.is_pressed(:right) or ui.is_pressed(:tab) { app.browse_mistakes(1) }
   if ui.is_pressed(:char('r')) { app.replay_mistake() }
-  if ui.is_pressed(:char('m')) or ui.is_pressed(:enter) or ui.is_pressed(:escape) { app.go_back() }
+  if ui.is_pressed(:char('m')) or ui.is_pressed(:enter) or ui.is_pressed(:escape) {
+    app.leave_screen()
+  }
 }
 
 pub fn describe(app: App, trace: Trace) -> Page {
@@ -34,7 +36,7 @@ pub fn describe(app: App, trace: Trace) -> Page {
   entry = trace.entry()
   move = app.park.routine[entry.count]
   longest =
-    entry.copies.max_by(mistake => mistake.copiers.size) else panic("an entry has a mistake")
+    entry.histories.max_by(mistake => mistake.copiers.size) else panic("an entry has a mistake")
   names = story.list_names(entry.carriers.map(person => Size(person)))
   is_in_replay = app.is_in_replay(entry)
   Page {
@@ -72,11 +74,11 @@ spec fn shows_spread(scene: Scene, entry: Entry, spots: [Spot]) -> Bool {
     and (every person in entry.carriers { figure_of(scene, person) is not none })
     and every from: Person {
       every to: Person {
-        scene.threads.any(thread => thread.from == spots[from] and thread.to == spots[to])
-          == ledger.passed_between(entry.copies, from, to)
+        scene.sight_lines.any(line => line.from == spots[from] and line.to == spots[to])
+          == ledger.passed_between(entry.histories, from, to)
       }
     }
-    and every thread in scene.threads { spots.has(thread.from) and spots.has(thread.to) }
+    and every line in scene.sight_lines { spots.has(line.from) and spots.has(line.to) }
 }
 
 spec fn figure_of(scene: Scene, learner: Int) -> Figure? { scene.figures.get(learner - 3) }
@@ -85,26 +87,26 @@ spec fn figure_of(scene: Scene, learner: Int) -> Figure? { scene.figures.get(lea
 // that those give them. Everyone else faces as the routine says.
 spec fn shows_how_they_faced(scene: Scene, entry: Entry, park: Park) -> Bool {
   (every link: Link {
-    if ledger.has_link(entry.copies, link) { figure_of(scene, link.person) is not none }
+    if ledger.has_link(entry.histories, link) { figure_of(scene, link.person) is not none }
   }) and every figure in scene.figures { faces_as_they_did(figure, entry, park) }
 }
 
 spec fn faces_as_they_did(figure: Figure, entry: Entry, park: Park) -> Bool {
   (every link: Link {
-    if link.person == figure.person and ledger.is_last_link(entry.copies, link) {
+    if link.person == figure.person and ledger.is_last_link(entry.histories, link) {
       was_facing(park, link, entry.count, figure.facing)
     }
   })
     and (figure.facing == routine.facing_before(park.routine, entry.count) or any link: Link {
-      link.person == figure.person and ledger.has_link(entry.copies, link)
+      link.person == figure.person and ledger.has_link(entry.histories, link)
     })
 }
 
 // Nobody seems to have last caught the mistake from someone who is behind or beside them.
 spec fn shows_models_in_front(scene: Scene, entry: Entry) -> Bool {
-  every mistake in entry.copies {
+  every mistake in entry.histories {
     every at in 0..mistake.copiers.size {
-      if ledger.is_last_link(entry.copies, mistake.copiers[at]) {
+      if ledger.is_last_link(entry.histories, mistake.copiers[at]) {
         figure_of(scene, mistake.copiers[at].person) is some(copier)
           and figure_of(scene, history.link_at(mistake, at).person) is some(model)
           and lawn.is_in_front(copier.spot, copier.facing, model.spot)
@@ -115,8 +117,8 @@ spec fn shows_models_in_front(scene: Scene, entry: Entry) -> Bool {
 
 // Nobody seems to have copied through someone else.
 spec fn shows_nobody_in_the_way(scene: Scene) -> Bool {
-  every thread in scene.threads {
-    every figure in scene.figures { not lawn.is_in_the_way(thread.to, thread.from, figure.spot) }
+  every line in scene.sight_lines {
+    every figure in scene.figures { not lawn.is_in_the_way(line.to, line.from, figure.spot) }
   }
 }
 
@@ -125,11 +127,11 @@ proof fn trace_fits_the_lawn(app: App, trace: Trace) {
   require app.mode == :tracing(trace)
 
   spec entry = trace.entry()
-  claim every mistake in entry.copies { fits_the_lawn(app.park, mistake, entry.count) }
+  claim every mistake in entry.histories { fits_the_lawn(app.park, mistake, entry.count) }
   claim every person in entry.carriers { person >= 3 }
 
   if app.last_morning is some(morning) {
-    prove every mistake in entry.copies {
+    prove every mistake in entry.histories {
       every person in entry.carriers {
         if has_mistake(app.park, morning, entry.count, person, mistake) {
           fits_the_lawn(app.park, mistake, entry.count) and person >= 3
@@ -143,7 +145,7 @@ proof fn trace_fits_the_lawn(app: App, trace: Trace) {
 
 // The teachers are left out, since they may have stood elsewhere each time that it was copied.
 fn family_tree(app: App, entry: Entry) -> Scene {
-  proved require every mistake in entry.copies { fits_the_lawn(app.park, mistake, entry.count) }
+  proved require every mistake in entry.histories { fits_the_lawn(app.park, mistake, entry.count) }
   proved require every person in entry.carriers { person >= 3 }
   claim shows_spread(result, entry, app.park.formation.spots)
   claim shows_how_they_faced(result, entry, app.park)
@@ -158,7 +160,7 @@ fn family_tree(app: App, entry: Entry) -> Scene {
       group.size - group.teacher_count,
       at => traced_figure(app.park, entry, group.teacher_count + at),
     ),
-    threads: hops.map(((from, to)) => Thread {
+    sight_lines: hops.map(((from, to)) => SightLine {
       from: spots[from],
       to: spots[to],
       color: palette.mistake,
@@ -168,7 +170,7 @@ fn family_tree(app: App, entry: Entry) -> Scene {
 }
 
 fn traced_figure(park: Park, entry: Entry, person: Person) -> Figure {
-  proved require every mistake in entry.copies { fits_the_lawn(park, mistake, entry.count) }
+  proved require every mistake in entry.histories { fits_the_lawn(park, mistake, entry.count) }
   claim result.person == person and result.spot == park.formation.spots[person]
   claim result.is_mistaken == entry.carriers.has(person)
   claim faces_as_they_did(result, entry, park)

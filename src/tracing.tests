@@ -1,3 +1,4 @@
+import extra/tui { Color }
 import ./lawn { Facing }
 import ./park { Morning }
 import ./viewer { Viewer, chest, down, left, named, right, skip_morning }
@@ -39,6 +40,9 @@ fn is_between(cell: (Int, Int), from: Spot, to: Spot) -> Bool {
   false
 }
 
+// It's written out, so that a change to palette.chosen_spot is noticed.
+const chosen_ground: Color = :rgb(66, 84, 74)
+
 test "on the screen, each mistake's maker is picked out, and its path is drawn" {
   var viewer = Viewer(each(1..=3), mornings: 4)
   _ = viewer.press("m")
@@ -51,7 +55,7 @@ test "on the screen, each mistake's maker is picked out, and its path is drawn" 
     is_step = viewer.app.park.routine[entry.count] is :step(_)
     for person, spot in spots {
       is_maker = person == entry.origin.person
-      expect (screen.ground_at(spot) == :rgb(66, 84, 74)) == is_maker
+      expect (screen.ground_at(spot) == chosen_ground) == is_maker
       if not is_step {
         expect screen.is_picked_out(spot) == is_maker
         expect (screen.mark_at(spot) == '!') == entry.carriers.has(person)
@@ -71,8 +75,8 @@ test "a trace tells the mistake's longest history, and replays the move that it'
   var viewer = Viewer(each(1..=3), (200, 24), mornings: 4)
   for at, entry in viewer.app.mistakes() {
     text = viewer.press("m" + right.repeat(at))
-    longest = entry.copies.map(mistake => mistake.copiers.size).max()
-    expect entry.copies.any(mistake => {
+    longest = entry.histories.map(mistake => mistake.copiers.size).max()
+    expect entry.histories.any(mistake => {
       mistake.copiers.size == longest and text.contains("First made by {story.trail(mistake)}")
     })
 
@@ -188,7 +192,7 @@ fn check_facings(edit viewer: Viewer, mornings: [Morning]) {
   _ = viewer.press("m")
   for entry in viewer.app.mistakes() {
     screen = viewer.look()
-    links = entry.copies.flat_map(mistake => [mistake.origin] + mistake.copiers)
+    links = entry.histories.flat_map(mistake => [mistake.origin] + mistake.copiers)
     expect screen.count_heads() == 12
     for person in group.teacher_count..group.size {
       spot = spots[person]
@@ -257,8 +261,8 @@ test "a trace shows only the learners, so no line runs through a teacher who has
   expect viewer.look() == unmoved.look()
 
   hops = [("Cleo", "Ada"), ("Cleo", "Bo"), ("Cleo", "Gus"), ("Gus", "Hana")]
-  expect family_tree(viewer.app, viewer.app.mistakes()[0]).threads
-      .map(thread => (thread.from, thread.to))
+  expect family_tree(viewer.app, viewer.app.mistakes()[0]).sight_lines
+      .map(line => (line.from, line.to))
     == hops.map(((from, to)) => (viewer.spot_of(from), viewer.spot_of(to)))
 
   _ = viewer.press("m")

@@ -25,7 +25,7 @@ pub fn handle_keys(edit app: App) {
   if ui.is_pressed(:right) { app.jump(1) }
   if ui.is_pressed(:char('+')) or ui.is_pressed(:char('=')) { app.speed = app.speed.faster() }
   if ui.is_pressed(:char('-')) { app.speed = app.speed.slower() }
-  if ui.is_pressed(:enter) { app.go_back() }
+  if ui.is_pressed(:enter) { app.leave_screen() }
   if app.is_playing() and ui.every("tick", app.speed.tick_time) { app.advance() }
 }
 
@@ -42,7 +42,7 @@ pub fn describe(app: App, playback: Playback) -> Page {
       == (app.watched is some(person) and has_view_of(playback.round().people, person, spot))
   }
 
-  claim figures.shows_copying(result.scene.threads, playback.round(), playback.tick)
+  claim figures.shows_copying(result.scene.sight_lines, playback.round(), playback.tick)
 
   round = playback.round()
   move = app.park.routine[playback.count]
@@ -64,7 +64,7 @@ pub fn describe(app: App, playback: Playback) -> Page {
         group.size,
         person => figures.during(round, move, person, playback.tick),
       ),
-      threads: figures.sight_lines(round, playback.tick, is_turn: move is :turn(_)),
+      sight_lines: figures.sight_lines(round, playback.tick, is_turn: move is :turn(_)),
       selected: app.watched,
       in_view: if app.watched is some(person) { spots_in_view(round, person) } else { [] },
       daylight: playback.fraction(),

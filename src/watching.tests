@@ -122,7 +122,7 @@ test "the story, the sight lines and the chart keep time with the figures" {
     (page, round) = (describe(app, playback), playback.round())
     move = app.park.routine[playback.count]
     expect page.story == story.of_group(round, move, playback.tick)
-    expect page.scene.threads == figures.sight_lines(round, playback.tick, move is :turn(_))
+    expect page.scene.sight_lines == figures.sight_lines(round, playback.tick, move is :turn(_))
     :memories(knowledge) = page.chart.grid else panic("it's a chart of memories")
     for person, performer in round.people {
       expect knowledge[person][playback.count] == performer.knowledge
