@@ -16,6 +16,14 @@ pub fn Trace.entry(self) -> read Entry { @entries[@at] }
 
 pub type Mode = arranging | forecasting(Forecast) | watching(Playback) | tracing(Trace)
 
+// These are the screens on which the teachers can be moved.
+fn Mode.is_between_mornings(self) -> Bool {
+  // The claims below use this too, so it has one of its own.
+  claim result == (self is not :watching(_) | :tracing(_))
+
+  self is :arranging | :forecasting(_)
+}
+
 // A forecast follows the teachers at once, and stays on the same move.
 fn Mode.refresh(edit self, park: Park, teacher: Teacher) {
   if edit self is :forecasting(shown) {
@@ -32,9 +40,9 @@ pub type App {
   pub readonly teacher: Teacher = 0,                      // the one that the arrows move
   pub readonly preview: Facing = routine.opening_facing,  // how the group faces between mornings
   pub readonly watched: Person? = none,                   // whose story is told during a morning
-  pub blocker: Person? = none,                            // who just kept a teacher from going back
+  pub readonly blocker: Person? = none,                   // who just kept a teacher from going back
   pub speed: Speed = :normal,
-  pub shows_help: Bool = false,
+  pub readonly shows_help: Bool = false,
 }
   // The morning that's played or traced is the one that the group really last practiced.
   claim if @last_morning is some(morning) { is_latest(@park, morning) }
@@ -59,7 +67,7 @@ pub type App {
   }
 
   claim every method {
-    old @mode is :arranging | :forecasting(_) or @park.formation == old @park.formation
+    (old @mode).is_between_mornings() or @park.formation == old @park.formation
   }
 
   // Skipping, replaying or anything else that the viewer does teaches nobody anything.
@@ -95,7 +103,7 @@ pub fn App.move_teacher(edit self, toward: Facing) {
     other == old @teacher or @park.formation.spots[other] == (old @park).formation.spots[other]
   }
 
-  if @mode is not :arranging | :forecasting(_) { return }
+  if not @mode.is_between_mornings() { return }
   @park.move_teacher(@teacher, toward)
   @mode.refresh(@park, @teacher)
 }
@@ -108,15 +116,14 @@ pub fn App.send_teacher_back(edit self) {
   }
 
   spec stood = (old @last_formation).spots[old @teacher]
-  claim if old @mode is :arranging | :forecasting(_)
-      and not (old @park).formation.spots.has(stood) {
+  claim if (old @mode).is_between_mornings() and not (old @park).formation.spots.has(stood) {
     @park.formation.spots[@teacher] == stood
   } else {
     identical(self, App { ..old self, blocker: @blocker })
   }
 
   // Afterward, either the teacher is on that spot, or whoever else has it is named.
-  claim if old @mode is :arranging | :forecasting(_) {
+  claim if (old @mode).is_between_mornings() {
     @blocker != @teacher and @park.formation.spots[@blocker else @teacher] == stood
   } else {
     @blocker == old @blocker
@@ -128,7 +135,7 @@ pub fn App.send_teacher_back(edit self) {
     else => @mode == old @mode
   }
 
-  if @mode is not :arranging | :forecasting(_) { return }
+  if not @mode.is_between_mornings() { return }
   spot = @last_formation.spots[@teacher]
   occupant = @park.formation.spots.find(spot)
   @blocker = if occupant is some(other) and other != @teacher { other } else { none }
@@ -136,6 +143,8 @@ pub fn App.send_teacher_back(edit self) {
   @park.place_teacher(@teacher, spot)
   @mode.refresh(@park, @teacher)
 }
+
+pub fn App.dismiss_refusal(edit self) { @blocker = none }
 
 pub fn App.turn_preview(edit self) { @preview = @preview.right() }
 
@@ -187,6 +196,10 @@ pub fn App.replay(edit self) {
 }
 
 pub fn App.leave_screen(edit self) { @mode = :arranging }
+
+pub fn App.open_help(edit self) { @shows_help = true }
+
+pub fn App.close_help(edit self) { @shows_help = false }
 
 // These go through the group, with a stop at nobody between the last person and the first.
 pub fn App.watch_next(edit self) { @watched = Person.of((@watched else -1) + 1) }

@@ -1,7 +1,6 @@
 // The screen between mornings, where the viewer moves the teachers.
-import extra/term_ui as ui
-import extra/tui { Key }
 import ./app { App }
+import ./between_mornings { Binding }
 import ./chart { Chart }
 import ./figures
 import ./group
@@ -11,61 +10,30 @@ import ./palette
 import ./park { Park, has_learned_it_all }
 import ./scene { Figure, Scene }
 
-const arrows: [(Key, Facing); 4] = [(:up, :north), (:right, :east), (:down, :south), (:left, :west)]
+const bindings: List<Binding> = [
+  Binding { key: :char('t'), action: App.turn_preview },
+  Binding { key: :char('f'), action: App.open_forecast },
+  Binding { key: :char('r'), action: App.replay },
+  Binding { key: :char('m'), action: App.trace_mistakes },
+]
 
-// Any of a screen's keys takes away the refusal, even if it does nothing else.
-pub fn is_pressed(edit app: App, key: Key) -> Bool {
-  if not ui.is_pressed(key) { return false }
-  app.blocker = none
-  true
-}
-
-// Why the chosen teacher couldn't go back, if that has just happened.
-pub fn refusal(app: App) -> Text? {
-  other = try app.blocker
-  "{group.name(app.teacher)} can't go back: {group.name(other)} is on that spot."
-}
-
-pub fn handle_placing_keys(edit app: App) {
-  for (key, toward) in arrows {
-    if is_pressed(edit app, key) { app.move_teacher(toward) }
-  }
-
-  if is_pressed(edit app, :tab) { app.next_teacher() }
-  if is_pressed(edit app, :char('u')) { app.send_teacher_back() }
-}
-
-pub fn handle_keys(edit app: App) {
-  handle_placing_keys(edit app)
-  if is_pressed(edit app, :char('t')) { app.turn_preview() }
-  if is_pressed(edit app, :char('f')) { app.open_forecast() }
-  if is_pressed(edit app, :char('r')) { app.replay() }
-  if is_pressed(edit app, :char('m')) { app.trace_mistakes() }
-  if is_pressed(edit app, :char(' ')) { app.begin_morning() }
-}
+pub fn handle_keys(edit app: App) { between_mornings.handle_keys(edit app, bindings) }
 
 pub fn describe(app: App) -> Page {
   claim result.story.has("Everyone knows the whole routine by heart.")
     == (app.last_morning is not none and has_learned_it_all(app.park))
 
   reaches = Facing.all.map(facing => "{facing.landmark} {reach(app.park, facing)}").join(", ")
-  var keys: List<(Text, Text)> = [
-    ("space", "go"),
-    ("←↑↓→", "move"),
-    ("tab", "next"),
-    ("t", "turn"),
-    ("f", "forecast"),
-  ]
+  var keys = between_mornings.key_hints + [("t", "turn"), ("f", "forecast")]
   if app.last_morning is not none { keys.push(("r", "replay")) }
   if not app.mistakes().is_empty() { keys.push(("m", "mistakes")) }
 
   Page {
     heading: "Before morning {app.park.mornings_done + 1}",
-    caption: refusal(app)
-      else (
-        "Placing {group.name(app.teacher)}. If everyone faced the {app.preview.landmark}, "
-          + "a new move would spread like this."
-      ),
+    caption: between_mornings.caption(
+      app,
+      "If everyone faced the {app.preview.landmark}, a new move would spread like this.",
+    ),
     scene: preview(app),
     chart: Chart(app.park),
     story: [

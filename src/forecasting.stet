@@ -1,7 +1,6 @@
 // The screen that shows how the next morning would go if nobody slipped.
-import extra/tui { Key }
 import ./app { App }
-import ./arranging
+import ./between_mornings { Binding }
 import ./chart
 import ./figures
 import ./forecast { Forecast }
@@ -13,18 +12,16 @@ import ./routine
 import ./scene { Scene }
 import ./story
 
-const closing_keys: List<Key> = [:char('f'), :enter, :escape]
+const bindings: List<Binding> = [
+  Binding { key: :char('b'), action: App.take_best_spot },
+  Binding { key: :char(','), action: App.browse_forecast(_, -1) },
+  Binding { key: :char('.'), action: App.browse_forecast(_, 1) },
+  Binding { key: :char('f'), action: App.leave_screen },
+  Binding { key: :enter, action: App.leave_screen },
+  Binding { key: :escape, action: App.leave_screen },
+]
 
-pub fn handle_keys(edit app: App) {
-  arranging.handle_placing_keys(edit app)
-  if arranging.is_pressed(edit app, :char('b')) { app.take_best_spot() }
-  if arranging.is_pressed(edit app, :char(',')) { app.browse_forecast(-1) }
-  if arranging.is_pressed(edit app, :char('.')) { app.browse_forecast(1) }
-  if arranging.is_pressed(edit app, :char(' ')) { app.begin_morning() }
-  for key in closing_keys {
-    if arranging.is_pressed(edit app, key) { app.leave_screen() }
-  }
-}
+pub fn handle_keys(edit app: App) { between_mornings.handle_keys(edit app, bindings) }
 
 pub fn describe(app: App, shown: Forecast) -> Page {
   claim result.scene.figures.size == group.size and result.scene.selected == app.teacher
@@ -59,8 +56,10 @@ pub fn describe(app: App, shown: Forecast) -> Page {
 
   Page {
     heading: "Forecast of morning {round.morning}",
-    caption: arranging.refusal(app)
-      else "Placing {name}. Move {shown.count + 1} of {routine.length}: {move.title()}",
+    caption: between_mornings.caption(
+      app,
+      "Move {shown.count + 1} of {routine.length}: {move.title()}",
+    ),
     scene: Scene {
       figures: List.filled_by(group.size, person => figures.still(round, move, person)),
       sight_lines: figures.sight_lines(round, Size.largest()),
@@ -68,15 +67,8 @@ pub fn describe(app: App, shown: Forecast) -> Page {
     },
     chart: chart.of_forecast(app.park.routine, shown.morning, shown.count),
     story: sentences,
-    keys: [
-      ("space", "go"),
-      ("←↑↓→", "move"),
-      ("tab", "next"),
-      ("b", "best spot"),
-      ("u", "undo"),
-      (", .", "moves"),
-      ("f", "back"),
-    ],
+    keys: between_mornings.key_hints
+      + [("b", "best spot"), ("u", "undo"), (", .", "moves"), ("f", "back")],
   }
 }
 

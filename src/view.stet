@@ -22,7 +22,7 @@ pub fn show(edit app: App) {
     :tracing(_) => tracing.handle_keys(edit app)
   }
 
-  if ui.is_pressed(:char('?')) { (app.shows_help, app.blocker) = (true, none) }
+  if ui.is_pressed(:char('?')) { app.open_help() }
   if ui.is_pressed(:char('q')) { ui.quit() }
   page = match app.mode {
     :arranging => arranging.describe(app)
@@ -32,5 +32,5 @@ pub fn show(edit app: App) {
   }
 
   page.show(app.seed)
-  if app.shows_help and help.show() { app.shows_help = false }
+  if app.shows_help and help.show() { app.close_help() }
 }
