@@ -262,11 +262,9 @@ pub fn App.replay_mistake(edit self) {
   }
 
   :tracing(trace) = @mode else return
+  morning = @last_morning else return
   if not @is_in_replay(trace.entry()) { return }
-  count = trace.entry().count
-  @replay()
-  @pause_or_resume()
-  @jump(count)
+  @mode = :watching(Playback.paused_at(morning, trace.entry().count))
 }
 
 // It stands still at a moment when somebody has started to make this very mistake, and not

@@ -82,9 +82,5 @@ fn preview(app: App) -> Scene {
     is_waiting: round.actions[person] is none,
   })
 
-  Scene {
-    figures: standing,
-    sight_lines: figures.sight_lines(round, Size.largest()),
-    selected: app.teacher,
-  }
+  Scene { figures: standing, sight_lines: figures.whole_sight_lines(round), selected: app.teacher }
 }

@@ -167,6 +167,17 @@ pub fn sight_lines(round: Round, tick: Size, is_turn: Bool = false) -> List<Sigh
   lines
 }
 
+// No round lasts this long, so by then every line has arrived.
+const after_any_round = Size.largest()
+
+// For a still picture, which has all of a round's lines, each drawn whole.
+pub fn whole_sight_lines(round: Round) -> List<SightLine> { sight_lines(round, after_any_round) }
+
+// Its tick is written out, so that an earlier one in the code fails a proof.
+pub spec fn shows_all_copying(lines: [SightLine], round: Round) -> Bool {
+  shows_copying(lines, round, Size.largest())
+}
+
 // There's a line to each learner whose model has started, and no other.
 pub spec fn shows_copying(lines: [SightLine], round: Round, tick: Int) -> Bool {
   (every line in lines {

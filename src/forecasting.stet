@@ -29,7 +29,7 @@ pub fn describe(app: App, shown: Forecast) -> Page {
     figures.shows_still(result.scene.figures[person], shown.morning[shown.count], person)
   }
 
-  claim figures.shows_copying(result.scene.sight_lines, shown.morning[shown.count], Size.largest())
+  claim figures.shows_all_copying(result.scene.sight_lines, shown.morning[shown.count])
   claim result.chart.count == shown.count
   claim result.chart.grid is :outcomes(marks) and every learner in 3..group.size {
     every count in 0..routine.length {
@@ -62,7 +62,7 @@ pub fn describe(app: App, shown: Forecast) -> Page {
     ),
     scene: Scene {
       figures: List.filled_by(group.size, person => figures.still(round, move, person)),
-      sight_lines: figures.sight_lines(round, Size.largest()),
+      sight_lines: figures.whole_sight_lines(round),
       selected: app.teacher,
     },
     chart: chart.of_forecast(app.park.routine, shown.morning, shown.count),

@@ -144,9 +144,7 @@ test "each move is drawn as a morning would show it, with heads as they were whe
     _ = viewer.press(".")
     shown = viewer.shown()
     (screen, page) = (viewer.look(), describe(viewer.app, shown))
-    var playback = Playback(shown.morning)
-    playback.pause_or_resume()
-    playback.jump(shown.count)
+    playback = Playback.paused_at(shown.morning, shown.count)
     held = watching.describe(viewer.app, playback).scene
     for person, performer in playback.round().people {
       expect page.scene.figures[person]

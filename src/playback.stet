@@ -74,6 +74,9 @@ fn release_tick(round: Round) -> Size {
   last_start + easing_ticks + holding_ticks
 }
 
+// By then even the last to start is holding the move, and nobody has let go of it.
+fn last_holding_tick(round: Round) -> Size { release_tick(round) - 1 }
+
 pub table Speed | tick_time: Duration | title: Str {
   slow          | 180ms               | "half speed"
   normal        | 90ms                | ""
@@ -104,6 +107,11 @@ pub type Playback {
 }
 
 pub fn Playback.new(take morning: Morning) -> Playback { Playback { morning } }
+
+// Paused while everyone is holding this move.
+pub fn Playback.paused_at(take morning: Morning, count: Count) -> Playback {
+  Playback { tick: last_holding_tick(morning[count]), morning, count, status: :paused }
+}
 
 pub fn Playback.round(self) -> read Round { @morning[@count] }
 
@@ -148,5 +156,5 @@ pub fn Playback.pause_or_resume(edit self) {
 pub fn Playback.jump(edit self, moves: Int) {
   if @status is :over { @status = :paused }
   @count = Count.of(@count + moves) else @count
-  @tick = if @status is :paused { release_tick(@round()) - 1 } else { 0 }
+  @tick = if @status is :paused { last_holding_tick(@round()) } else { 0 }
 }

@@ -42,6 +42,7 @@ test "a jump while paused shows everyone holding the move" {
   var playback = first_morning()
   playback.pause_or_resume()
   playback.jump(each(0..routine.length))
+  expect playback == Playback.paused_at(playback.morning, playback.count)
   for person, action in playback.round().actions {
     expect phase(playback.round(), person, playback.tick)
       == if action is none { :still } else { :holding }
