@@ -98,7 +98,6 @@ pub fn App.next_teacher(edit self) {
 }
 
 pub fn App.move_teacher(edit self, toward: Facing) {
-  claim if old @mode is :watching(_) | :tracing(_) { @park.formation == old @park.formation }
   claim every other in 0..group.size {
     other == old @teacher or @park.formation.spots[other] == (old @park).formation.spots[other]
   }

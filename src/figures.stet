@@ -55,7 +55,7 @@ pub fn during(round: Round, move: Move, person: Person, tick: Size) -> Figure {
     is_mistaken: not action.version.is_right(),
   }
 
-  making(started, if started.is_mistaken { move.mistaken() } else { move }, phase)
+  making(started, move.as_done(action.version), phase)
 }
 
 // Shows `person` holding whatever they do in a round. Even in a turn, their head shows whom they
@@ -73,9 +73,8 @@ pub fn still(round: Round, move: Move, person: Person) -> Figure {
     is_mistaken: action?.version is some(:wrong(_)),
   }
 
-  if figure.is_waiting { return figure }
-  made = if figure.is_mistaken { move.mistaken() } else { move }
-  Figure { ..making(figure, made, :holding), facing: performer.facing }
+  done = action else return figure
+  Figure { ..making(figure, move.as_done(done.version), :holding), facing: performer.facing }
 }
 
 pub spec fn shows_still(figure: Figure, round: Round, person: Int) -> Bool {

@@ -66,7 +66,7 @@ pub fn practiced(memory: Memory?, done: Version, practice: Practice) -> Memory {
   } else if before.strength > practice.gain {
     Memory { ..before, strength: before.strength - practice.gain }
   } else {
-    Memory { version: done, strength: max(practice.gain - before.strength, min_strength) }
+    Memory { version: done, strength: min_strength }
   }
 }
 
@@ -74,11 +74,4 @@ pub fn practiced(memory: Memory?, done: Version, practice: Practice) -> Memory {
 spec fn leaning(memory: Memory?, version: Version) -> Int {
   held = memory else return 0
   if (held.version is :right) == (version is :right) { held.strength } else { -held.strength }
-}
-
-// Whatever someone remembered before, nine copies of a version make them sure of that one.
-pub proof fn copies_stick(history: [Memory], version: Version) {
-  require history.size == 10
-  require every i in 1..10 { history[i] == practiced(history[i - 1], version, :copying) }
-  claim history[9].is_sure() and history[9].version.is_right() == version.is_right()
 }

@@ -4,7 +4,7 @@ import ./group { Formation, Person, Teacher }
 import ./history
 import ./lawn { Facing, Spot }
 import ./learning
-import ./memory { Link, Memory, Mistake, Version }
+import ./memory { Link, Memory, Mistake }
 import ./round {
   Knowledge, Luck, Patience, Performer, Round, best_luck, has_no_new_slip,
   only_slips_are_left_to_luck,
@@ -173,11 +173,6 @@ fn first_knowledge(person: Person, move: Move, edit rng: Rng) -> Knowledge {
 
 pub fn Park.knowledge(self, person: Person, count: Count) -> read Knowledge {
   @minds[person].knowledge[count]
-}
-
-// The move that someone is seen to make, if they do this version of it.
-pub fn Park.move_made(self, count: Count, version: Version) -> Move {
-  if version.is_right() { @routine[count] } else { @routine[count].mistaken() }
 }
 
 pub fn Park.move_teacher(edit self, teacher: Teacher, toward: Facing) {
@@ -382,7 +377,7 @@ fn Park.morning_with(self, lucks: [List<Luck>]) -> Morning {
     this_round = @round_for(count, facings, lucks[count])
     facings = List.filled_by(group.size, person => {
       done = this_round.actions[person] else return facings[person]
-      @move_made(count, done.version).facing_after(facings[person])
+      @routine[count].as_done(done.version).facing_after(facings[person])
     })
 
     rounds.push(this_round)

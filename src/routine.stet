@@ -1,6 +1,7 @@
 // The moves, and the invention of a routine from them.
 import random { Rng }
 import ./lawn { Facing }
+import ./memory { Version }
 
 pub table Step | title: Str {
   forward      | "Wade Forward"
@@ -58,6 +59,11 @@ pub fn Move.mistaken(self) -> Move {
     :pause(:tea) => :pause(:ferry)
     :turn(facing) => :turn(facing.opposite())
   }
+}
+
+// The move that someone is seen to make, if they do this version of it.
+pub fn Move.as_done(self, version: Version) -> Move {
+  if version.is_right() { self } else { @mistaken() }
 }
 
 pub fn Move.facing_after(self, facing: Facing) -> Facing {
