@@ -61,7 +61,7 @@ pub type App {
 
   // The viewer moves only the teachers, and only between mornings.
   claim every method {
-    every learner in 3..group.size {
+    every learner in group.teacher_count..group.size {
       @park.formation.spots[learner] == (old @park).formation.spots[learner]
     }
   }

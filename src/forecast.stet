@@ -2,6 +2,7 @@
 // the most.
 import ./group { Person, Teacher }
 import ./lawn { Spot }
+import ./memory
 import ./park { Morning, Park, is_moved }
 import ./round { Round }
 import ./routine { Count }
@@ -41,7 +42,7 @@ pub spec fn has_outcome(round: Round, learner: Int, kind: Outcome) -> Bool {
   some(action) = round.actions.get(learner) else return false
   is_right = action is some(done) and done.version is :right
   is_known = round.people[learner].knowledge is :remembered(kept)
-    and kept.strength >= 8
+    and kept.strength >= memory.sure_strength
     and kept.version is :right
   match kind {
     :waiting => action is none
@@ -94,7 +95,7 @@ pub spec fn moves_with(kind: Outcome, rounds: [Round]) -> Int {
 }
 
 spec fn learners_with(kind: Outcome, round: Round, end: Int) -> Int {
-  range_list(3, end).count(learner => has_outcome(round, learner, kind))
+  range_list(group.teacher_count, end).count(learner => has_outcome(round, learner, kind))
 }
 
 // The first move in which anyone waits or is wrong.

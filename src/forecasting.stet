@@ -31,7 +31,7 @@ pub fn describe(app: App, shown: Forecast) -> Page {
 
   claim figures.shows_all_copying(result.scene.sight_lines, shown.morning[shown.count])
   claim result.chart.count == shown.count
-  claim result.chart.grid is :outcomes(marks) and every learner in 3..group.size {
+  claim result.chart.grid is :outcomes(marks) and every learner in group.teacher_count..group.size {
     every count in 0..routine.length {
       forecast.has_outcome(shown.morning[count], learner, marks[learner][count])
     }

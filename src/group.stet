@@ -12,6 +12,9 @@ const names: List<Text> = [
 pub const size = 15
 pub const teacher_count = 3
 
+// The other claims use the name, so it's this one that fails if the number is changed.
+claim teacher_count == 3
+
 pub type Person = Int where 0 <= it < size
 pub type Teacher = Int where 0 <= it < teacher_count
 

@@ -71,7 +71,7 @@ pub spec fn is_same_group(past: [List<Round>], spots: [Spot]) -> Bool {
   spots.size == group.size and every morning in past {
     every round in morning {
       round.people.size == group.size and every person in 0..group.size {
-        if person < 3 {
+        if person < group.teacher_count {
           round.people[person].knowledge is :by_heart
         } else {
           round.people[person].spot == spots[person]
@@ -116,15 +116,17 @@ pub proof fn facings_are_true(
 
 // Everyone in the history is a learner, and no learner stands between a copier and their model.
 pub spec fn has_clear_lines(mistake: Mistake, spots: [Spot]) -> Bool {
-  mistake.origin.person >= 3 and every at in 0..mistake.copiers.size {
+  mistake.origin.person >= group.teacher_count and every at in 0..mistake.copiers.size {
     is_clear_line(link_at(mistake, at).person, mistake.copiers[at].person, spots)
   }
 }
 
 pub spec fn is_clear_line(model: Int, copier: Int, spots: [Spot]) -> Bool {
-  3 <= model < spots.size and 3 <= copier < spots.size and every learner in 3..spots.size {
-    not lawn.is_in_the_way(spots[copier], spots[model], spots[learner])
-  }
+  group.teacher_count <= model < spots.size
+    and group.teacher_count <= copier < spots.size
+    and every learner in group.teacher_count..spots.size {
+      not lawn.is_in_the_way(spots[copier], spots[model], spots[learner])
+    }
 }
 
 pub proof fn lines_are_clear(
@@ -135,7 +137,7 @@ pub proof fn lines_are_clear(
   spots: [Spot],
 ) {
   require is_traced(:wrong(mistake), person, past, count), is_same_group(past, spots)
-  claim has_clear_lines(mistake, spots) and person >= 3
+  claim has_clear_lines(mistake, spots) and person >= group.teacher_count
 
   prove every at in 0..mistake.copiers.size {
     is_clear_line(link_at(mistake, at).person, mistake.copiers[at].person, spots)

@@ -60,7 +60,8 @@ pub spec fn is_wrong_copy(action: Action?) -> Bool {
   action is some(done) and done.cue.source is :model(_) and done.version is :wrong(_)
 }
 
-// A mistake is no firmer than a guess and this many wrong copies can make it.
+// A mistake is no firmer than a guess and this many wrong copies can make it. The numbers are
+// written out here too.
 pub spec fn is_earned(known: Knowledge, wrong_copies: Int) -> Bool {
   if known is :remembered(kept) and kept.version is :wrong(_) {
     kept.strength <= 1 + 2 * wrong_copies

@@ -32,6 +32,9 @@ pub fn Version.copied_by(self, copier: Link) -> Version {
 // A memory this strong is sure, and a weaker one is hazy.
 pub const sure_strength = 8
 
+// The other claims use the name, so it's this one that fails if the number is changed.
+claim sure_strength == 8
+
 // It goes a little past sure, so a long habit takes a while to shake.
 const max_strength = 10
 

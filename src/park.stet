@@ -62,9 +62,11 @@ pub spec fn knows_the_same(before: Park, after: Park) -> Bool {
     and identical(after.rng, before.rng)
 }
 
-// The first three know every move by heart, and nobody else knows any that way.
+// The teachers know every move by heart, and nobody else knows any that way.
 spec fn is_mind_of(person: Int, mind: Mind) -> Bool {
-  every count in 0..routine.length { (mind.knowledge[count] is :by_heart) == (person < 3) }
+  every count in 0..routine.length {
+    (mind.knowledge[count] is :by_heart) == (person < group.teacher_count)
+  }
 }
 
 pub spec fn is_latest(park: Park, morning: Morning) -> Bool { park.past.last() == morning }
@@ -96,7 +98,7 @@ pub proof fn mistakes_fit_the_lawn(
 ) {
   require is_latest(park, morning)
   require has_mistake(park, morning, count, person, mistake)
-  claim fits_the_lawn(park, mistake, count) and person >= 3
+  claim fits_the_lawn(park, mistake, count) and person >= group.teacher_count
 
   history.facings_are_true(mistake, person, park.past, count, park.formation.spots)
   history.lines_are_clear(mistake, person, park.past, count, park.formation.spots)
@@ -222,7 +224,7 @@ pub fn Park.practice(edit self) -> Morning {
 
   // The teachers do every move right, and on the count.
   claim every count in 0..routine.length {
-    every teacher in 0..3 {
+    every teacher in 0..group.teacher_count {
       result[count].actions[teacher] is some(done)
         and done.version is :right
         and done.cue.start == 0
@@ -281,7 +283,8 @@ spec fn is_set_in(park: Park, count: Int, round: Round) -> Bool {
     }
 }
 
-// How someone faces once this many moves are done. Only a turn that they make changes it.
+// How someone faces once this many moves are done. Only a turn that they make changes it. The
+// opening facing and a wrong turn are written out, so that this doesn't rest on routine.stet's.
 spec fn facing_after(moves: [Move], rounds: [Round], moves_done: Int, person: Int) -> Facing {
   if moves_done == 0 { return :north }
   last = rounds[moves_done - 1]
@@ -428,13 +431,13 @@ pub const moves_to_learn = (group.size - group.teacher_count) * routine.length
 
 // Every learner is sure of every move, and has it right.
 pub spec fn has_learned_it_all(park: Park) -> Bool {
-  every person in 3..group.size {
+  every person in group.teacher_count..group.size {
     every known in park.minds[person].knowledge { is_sure_and_right(known) }
   }
 }
 
 spec fn is_sure_and_right(known: Knowledge) -> Bool {
-  known is :remembered(kept) and kept.strength >= 8 and kept.version is :right
+  known is :remembered(kept) and kept.strength >= memory.sure_strength and kept.version is :right
 }
 
 pub fn Park.progress(self) -> Progress {
@@ -442,10 +445,10 @@ pub fn Park.progress(self) -> Progress {
 
   var progress = Progress {}
   for person, mind in @minds {
-    spec most = max(person - 3, 0) * routine.length
+    spec most = max(person - group.teacher_count, 0) * routine.length
 
     invariant progress.right <= most
-    invariant (progress.right == most) == every earlier in 3..person {
+    invariant (progress.right == most) == every earlier in group.teacher_count..person {
       every known in @minds[earlier].knowledge { is_sure_and_right(known) }
     }
 

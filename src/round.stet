@@ -79,7 +79,8 @@ spec fn sees_close_teacher(people: [Performer], who: Int) -> Bool {
   }
 }
 
-// When someone with a hazy memory stops hoping for a model.
+// When someone with a hazy memory stops hoping for a model. The 4 is written out, so that changing
+// the code's fails a proof.
 spec fn gives_up_at(people: [Performer], who: Int) -> Int {
   require 0 <= who < people.size
   claim result >= 1
@@ -230,13 +231,14 @@ pub proof fn only_the_sure_start_on_the_count(round: Round, who: Size) {
   claim if round.actions[who] is some(done) and done.cue.start == 0 {
     match round.people[who].knowledge {
       :by_heart => true
-      :remembered(kept) => kept.strength >= 8
+      :remembered(kept) => kept.strength >= memory.sure_strength
       :nothing => false
     }
   }
 }
 
-// Whatever someone remembers, and whoever else they can see, a close teacher puts them right.
+// Whatever someone remembers, and whoever else they can see, a close teacher puts them right. The
+// distance is written out, so that this doesn't rest on `is_close_teacher`.
 pub proof fn a_close_teacher_is_enough(round: Round, who: Size, teacher: Size) {
   require who < round.people.size, teacher < round.people.size
   require round.people[teacher].knowledge is :by_heart

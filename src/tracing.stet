@@ -64,8 +64,8 @@ pub fn describe(app: App, trace: Trace) -> Page {
 // now are marked. There's a line wherever it passed from one person to another, and nowhere else.
 spec fn shows_spread(scene: Scene, entry: Entry, spots: [Spot]) -> Bool {
   scene.selected == entry.origin.person
-    and scene.figures.size == group.size - 3
-    and (every person in 3..group.size {
+    and scene.figures.size == group.size - group.teacher_count
+    and (every person in group.teacher_count..group.size {
       figure_of(scene, person) is some(figure)
         and figure.person == person
         and figure.spot == spots[person]
@@ -81,7 +81,9 @@ spec fn shows_spread(scene: Scene, entry: Entry, spots: [Spot]) -> Bool {
     and every line in scene.sight_lines { spots.has(line.from) and spots.has(line.to) }
 }
 
-spec fn figure_of(scene: Scene, learner: Int) -> Figure? { scene.figures.get(learner - 3) }
+spec fn figure_of(scene: Scene, learner: Int) -> Figure? {
+  scene.figures.get(learner - group.teacher_count)
+}
 
 // Whoever is in the mistake's histories is shown, and faces as they really did, on the last morning
 // that those give them. Everyone else faces as the routine says.
@@ -128,13 +130,13 @@ proof fn trace_fits_the_lawn(app: App, trace: Trace) {
 
   spec entry = trace.entry()
   claim every mistake in entry.histories { fits_the_lawn(app.park, mistake, entry.count) }
-  claim every person in entry.carriers { person >= 3 }
+  claim every person in entry.carriers { person >= group.teacher_count }
 
   if app.last_morning is some(morning) {
     prove every mistake in entry.histories {
       every person in entry.carriers {
         if has_mistake(app.park, morning, entry.count, person, mistake) {
-          fits_the_lawn(app.park, mistake, entry.count) and person >= 3
+          fits_the_lawn(app.park, mistake, entry.count) and person >= group.teacher_count
         }
       }
     } by {
@@ -146,7 +148,7 @@ proof fn trace_fits_the_lawn(app: App, trace: Trace) {
 // The teachers are left out, since they may have stood elsewhere each time that it was copied.
 fn family_tree(app: App, entry: Entry) -> Scene {
   proved require every mistake in entry.histories { fits_the_lawn(app.park, mistake, entry.count) }
-  proved require every person in entry.carriers { person >= 3 }
+  proved require every person in entry.carriers { person >= group.teacher_count }
   claim shows_spread(result, entry, app.park.formation.spots)
   claim shows_how_they_faced(result, entry, app.park)
   claim shows_models_in_front(result, entry)
