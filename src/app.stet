@@ -1,11 +1,10 @@
 // What the viewer is looking at, and what they can do. This module knows nothing about the screen.
 import ./forecast { Forecast }
+import ./foresight { forecasts_come_true, goes_as_forecast }
 import ./group { Formation, Person, Teacher }
 import ./lawn { Facing, Spot }
 import ./ledger { Entry }
-import ./park {
-  Morning, Park, forecasts_come_true, goes_as_forecast, is_forecast, is_latest, knows_the_same,
-}
+import ./park { Morning, Park, is_forecast, is_latest, knows_the_same }
 import ./playback { Playback, Speed }
 import ./routine
 

@@ -5,10 +5,7 @@ import ./history
 import ./lawn { Facing, Spot }
 import ./learning
 import ./memory { Link, Memory, Mistake }
-import ./round {
-  Knowledge, Luck, Patience, Performer, Round, best_luck, has_no_new_slip,
-  only_slips_are_left_to_luck,
-}
+import ./round { Knowledge, Luck, Patience, Performer, Round, best_luck, has_no_new_slip }
 import ./routine { Count, Move, Routine }
 
 // The last few in the group have never been before. The other learners have hazy memories.
@@ -304,53 +301,6 @@ pub fn Park.forecast(self) -> Morning {
 
 pub spec fn is_forecast(park: Park, morning: Morning) -> Bool {
   is_next_morning(park, morning) and every round in morning { has_no_new_slip(round) }
-}
-
-// Each move goes exactly as expected, unless someone makes a new slip in it or in an earlier turn.
-pub spec fn goes_as_forecast(moves: Routine, real: Morning, expected: Morning) -> Bool {
-  every count in 0..routine.length {
-    if has_no_slip_in_a_turn(moves, real, count) {
-      face_alike(real[count], expected[count])
-        and if has_no_new_slip(real[count]) { real[count].actions == expected[count].actions }
-    }
-  }
-}
-
-spec fn has_no_slip_in_a_turn(moves: [Move], rounds: [Round], moves_done: Int) -> Bool {
-  every count in 0..moves_done {
-    moves[count] is not :turn(_) or has_no_new_slip(rounds[count])
-  }
-}
-
-spec fn face_alike(a: Round, b: Round) -> Bool {
-  a.people.size == b.people.size
-    and every person in 0..a.people.size { a.people[person].facing == b.people[person].facing }
-}
-
-pub proof fn forecasts_come_true(park: Park, real: Morning, expected: Morning) {
-  require is_next_morning(park, real), is_forecast(park, expected)
-  claim goes_as_forecast(park.routine, real, expected)
-
-  prove every count in 0..routine.length {
-    if has_no_slip_in_a_turn(park.routine, real, count) {
-      face_alike(real[count], expected[count])
-        and if has_no_new_slip(real[count]) { real[count].actions == expected[count].actions }
-    }
-  } by {
-    move_comes_true(park, real, expected, count)
-  }
-}
-
-// It goes back a move at a time, since only a turn changes how anyone begins the next.
-proof fn move_comes_true(park: Park, real: Morning, expected: Morning, count: Count) {
-  require is_next_morning(park, real), is_forecast(park, expected)
-  require has_no_slip_in_a_turn(park.routine, real, count)
-  claim face_alike(real[count], expected[count])
-  claim if has_no_new_slip(real[count]) { real[count].actions == expected[count].actions }
-  decreases count
-
-  if count > 0 { move_comes_true(park, real, expected, count - 1) }
-  if has_no_new_slip(real[count]) { only_slips_are_left_to_luck(real[count], expected[count]) }
 }
 
 fn Park.perform(edit self) -> Morning {

@@ -67,7 +67,7 @@ spec fn is_fair(cue: Cue, people: [Performer], actions: [Action?], who: Int) -> 
   }
 }
 
-spec fn trusts_habit(people: [Performer], who: Int) -> Bool {
+pub spec fn trusts_habit(people: [Performer], who: Int) -> Bool {
   people[who].knowledge is :remembered(kept)
     and kept.strength >= memory.sure_strength
     and (kept.version is :right or not sees_close_teacher(people, who))
@@ -81,7 +81,7 @@ spec fn sees_close_teacher(people: [Performer], who: Int) -> Bool {
 
 // When someone with a hazy memory stops hoping for a model. The 4 is written out, so that changing
 // the code's fails a proof.
-spec fn gives_up_at(people: [Performer], who: Int) -> Int {
+pub spec fn gives_up_at(people: [Performer], who: Int) -> Int {
   require 0 <= who < people.size
   claim result >= 1
 
@@ -206,7 +206,7 @@ spec fn has_nothing_to_go_by(people: [Performer], actions: [Action?], who: Int) 
   }
 }
 
-spec fn is_in_view(people: [Performer], who: Int, other: Int) -> Bool {
+pub spec fn is_in_view(people: [Performer], who: Int, other: Int) -> Bool {
   has_view_of(people, who, people[other].spot)
 }
 
@@ -246,83 +246,6 @@ pub proof fn a_close_teacher_is_enough(round: Round, who: Size, teacher: Size) {
   claim if is_in_view(round.people, who, teacher) {
     round.actions[who] is some(done) and done.version is :right
   }
-}
-
-pub spec fn differ_only_in_luck(a: Round, b: Round) -> Bool {
-  a.morning == b.morning and a.people.size == b.people.size and every who in 0..a.people.size {
-    a.people[who].spot == b.people[who].spot
-      and a.people[who].facing == b.people[who].facing
-      and a.people[who].knowledge == b.people[who].knowledge
-      and a.people[who].patience == b.people[who].patience
-  }
-}
-
-// Luck decides who slips, and nothing else.
-pub proof fn only_slips_are_left_to_luck(a: Round, b: Round) {
-  require differ_only_in_luck(a, b), has_no_new_slip(a), has_no_new_slip(b)
-  claim a.actions == b.actions
-
-  prove every who in 0..a.people.size { a.actions[who] == b.actions[who] } by {
-    rounds_agree_before(
-      a,
-      b,
-      max(a.actions[who]?.cue.start else 0, b.actions[who]?.cue.start else 0) + 1,
-    )
-  }
-}
-
-// Whoever starts before `time` in one round does just the same in the other.
-spec fn is_matched_before(a: Round, b: Round, time: Int) -> Bool {
-  every who in 0..a.people.size {
-    if a.actions[who] is some(done) and done.cue.start < time {
-      b.actions.get(who) == some(a.actions[who])
-    }
-  }
-}
-
-// It goes a tick at a time, since what someone does depends only on those who started earlier.
-proof fn rounds_agree_before(a: Round, b: Round, time: Int) {
-  require differ_only_in_luck(a, b), has_no_new_slip(a), has_no_new_slip(b)
-  claim is_matched_before(a, b, time) and is_matched_before(b, a, time)
-  decreases time
-
-  if time > 0 {
-    rounds_agree_before(a, b, time - 1)
-    prove every who in 0..a.people.size {
-      if a.actions[who] is some(done) and done.cue.start < time { b.actions[who] == a.actions[who] }
-    } by {
-      next_start_is_matched(a, b, who, time - 1)
-    }
-
-    prove every who in 0..a.people.size {
-      if b.actions[who] is some(done) and done.cue.start < time { b.actions[who] == a.actions[who] }
-    } by {
-      next_start_is_matched(b, a, who, time - 1)
-    }
-  }
-}
-
-proof fn next_start_is_matched(a: Round, b: Round, who: Int, time: Int) {
-  require differ_only_in_luck(a, b), has_no_new_slip(a), has_no_new_slip(b)
-  require 0 <= who < a.people.size, is_matched_before(a, b, time), is_matched_before(b, a, time)
-  claim if a.actions[who] is some(done) and done.cue.start <= time {
-    b.actions[who] == a.actions[who]
-  }
-
-  view_is_the_same(a, b, who)
-  prove if a.actions[who] is some(done) and done.cue.start <= time {
-    b.actions[who]?.cue == done.cue
-  }
-}
-
-proof fn view_is_the_same(a: Round, b: Round, who: Int) {
-  require differ_only_in_luck(a, b), 0 <= who < a.people.size
-  claim every other in 0..a.people.size {
-    is_in_view(a.people, who, other) == is_in_view(b.people, who, other)
-  }
-
-  claim gives_up_at(a.people, who) == gives_up_at(b.people, who)
-  claim trusts_habit(a.people, who) == trusts_habit(b.people, who)
 }
 
 pub fn sees(people: [Performer], who: Size, other: Size) -> Bool {
