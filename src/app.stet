@@ -2,9 +2,10 @@
 import ./forecast { Forecast }
 import ./foresight { forecasts_come_true, goes_as_forecast }
 import ./group { Formation, Person, Teacher }
+import ./history { is_latest }
 import ./lawn { Facing, Spot }
 import ./ledger { Entry }
-import ./park { Morning, Park, is_forecast, is_latest, knows_the_same }
+import ./park { Morning, Park, is_forecast, knows_the_same }
 import ./playback { Playback, Speed }
 import ./routine
 

@@ -1,8 +1,8 @@
 // The mistakes that are going around, each gathered under whoever first made it.
 import ./group { Person }
-import ./history
+import ./history { has_mistake }
 import ./memory { Link, Mistake }
-import ./park { Morning, Park, has_mistake }
+import ./park { Morning, Park }
 import ./routine { Count }
 
 pub data Entry {

@@ -4,7 +4,7 @@ import ./group { Formation, Person, Teacher }
 import ./history
 import ./lawn { Facing, Spot }
 import ./learning
-import ./memory { Link, Memory, Mistake }
+import ./memory { Memory }
 import ./round { Knowledge, Luck, Patience, Performer, Round, best_luck, has_no_new_slip }
 import ./routine { Count, Move, Routine }
 
@@ -23,7 +23,8 @@ pub type Park {
   pub readonly mornings_done: Size = 0,
   minds: List<Mind>,
   rng: Rng,
-  past: ProofOnly<List<List<Round>>> = proof_only([]),  // every morning that has been practiced
+  // every morning that has been practiced
+  pub readonly past: ProofOnly<List<List<Round>>> = proof_only([]),
 }
   claim @minds.size == group.size
   claim every person in 0..group.size { is_mind_of(person, @minds[person]) }
@@ -38,7 +39,7 @@ pub type Park {
   }
 
   // So does every one that was made on the last morning.
-  claim if @past.last() is some(morning) { is_morning_traced(morning, @past) }
+  claim if @past.last() is some(morning) { history.is_morning_traced(morning, @past) }
 
   // A mistake is only as firm as copying has made it.
   claim every count in 0..routine.length {
@@ -64,57 +65,6 @@ spec fn is_mind_of(person: Int, mind: Mind) -> Bool {
   every count in 0..routine.length {
     (mind.knowledge[count] is :by_heart) == (person < group.teacher_count)
   }
-}
-
-pub spec fn is_latest(park: Park, morning: Morning) -> Bool { park.past.last() == morning }
-
-spec fn is_morning_traced(morning: [Round], past: [List<Round>]) -> Bool {
-  every count in 0..routine.length {
-    every person in 0..group.size {
-      if morning.get(count) is some(round) and round.actions.get(person) is some(some(done)) {
-        history.is_traced(done.version, person, past, count)
-      }
-    }
-  }
-}
-
-// The history has the way that each person really faced, and the learners still stand so that each
-// could see the one before them.
-pub spec fn fits_the_lawn(park: Park, mistake: Mistake, count: Int) -> Bool {
-  history.has_true_facings(mistake, park.past, count, park.formation.spots)
-    and history.has_clear_lines(mistake, park.formation.spots)
-}
-
-// That's so of every mistake that's going around, and only learners have one.
-pub proof fn mistakes_fit_the_lawn(
-  park: Park,
-  morning: Morning,
-  count: Count,
-  person: Person,
-  mistake: Mistake,
-) {
-  require is_latest(park, morning)
-  require has_mistake(park, morning, count, person, mistake)
-  claim fits_the_lawn(park, mistake, count) and person >= group.teacher_count
-
-  history.facings_are_true(mistake, person, park.past, count, park.formation.spots)
-  history.lines_are_clear(mistake, person, park.past, count, park.formation.spots)
-}
-
-// They made this mistake that morning, or remember it now.
-pub spec fn has_mistake(
-  park: Park,
-  morning: Morning,
-  count: Count,
-  person: Person,
-  mistake: Mistake,
-) -> Bool {
-  (morning[count].actions.get(person) is some(some(done)) and done.version == :wrong(mistake))
-    or (park.knowledge(person, count) is :remembered(kept) and kept.version == :wrong(mistake))
-}
-
-pub spec fn was_facing(park: Park, link: Link, count: Int, facing: Facing) -> Bool {
-  history.faced(link, facing, park.past, count)
 }
 
 // On how many of these mornings someone copied this move wrong.
@@ -217,7 +167,7 @@ pub fn Park.practice(edit self) -> Morning {
 
   // Every mistake that's made can be traced too.
   claim @past == old @past + [result]
-  claim is_morning_traced(result, @past)
+  claim history.is_morning_traced(result, @past)
 
   // The teachers do every move right, and on the count.
   claim every count in 0..routine.length {
@@ -231,16 +181,7 @@ pub fn Park.practice(edit self) -> Morning {
   morning = @perform()
 
   // Learning keeps either the old memory or what was done, so it's enough that both can be traced.
-  prove every count in 0..routine.length {
-    every person in 0..group.size {
-      history.is_memory_traced(@minds[person].knowledge[count], person, @past + [morning], count)
-        and if morning[count].actions[person] is some(done) {
-          history.is_traced(done.version, person, @past + [morning], count)
-        }
-    }
-  } by {
-    history.morning_is_traced(@past, morning, count, person)
-  }
+  proof history.morning_keeps_traces(@past, morning)
 
   for person in 0..group.size {
     invariant @minds.size == group.size

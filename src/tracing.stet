@@ -4,13 +4,13 @@ import ./app { App, Trace }
 import ./chart { Chart }
 import ./figures
 import ./group { Person }
-import ./history
+import ./history { fits_the_lawn, has_mistake, mistakes_fit_the_lawn, was_facing }
 import ./lawn { Spot }
 import ./ledger { Entry }
 import ./memory { Link }
 import ./page { Page }
 import ./palette
-import ./park { Park, fits_the_lawn, has_mistake, mistakes_fit_the_lawn, was_facing }
+import ./park { Park }
 import ./routine
 import ./scene { Figure, Scene, SightLine }
 import ./story
