@@ -1,58 +1,84 @@
 # Follow Whoever You Can See
 
-A park of tai chi learners, in your terminal. Three people know the routine by heart. Twelve more copy whoever is in front of them, a moment late, so every turn changes who is leading. Between mornings you move the three around, and watch the group learn the routine, along with any mistakes that were copied often enough.
+This is a park of tai chi learners in your terminal, for watching how a group learns by copying. Three teachers know the routine by heart. Twelve learners copy whoever is in front of them, a moment late, so every turn changes who is leading. Between mornings you move the teachers around, and watch the group learn the routine, along with any mistakes that were copied often enough.
 
     stet build
     tmp/main        # a new routine and group
-    tmp/main 3      # park 3, which always starts the same
+    tmp/main 9      # park 9, which always starts the same
 
-It looks best at 80 by 24 or larger. Lateness and lit spots need a terminal with color, and 16 colors are enough. Nothing is saved.
+It looks best at 80 by 24 or larger, in a terminal with at least 16 colors. `?` shows the help, and `q` quits. Nothing is saved.
 
-| Between mornings | | During a morning | |
-|-|-|-|-|
-| Space | begin the next morning | Space | pause |
-| arrows | move a teacher | ← → | go to another move |
-| Tab | pick another teacher | ↑ ↓ | see through someone's eyes |
-| u | send the teacher back | + - | change the speed |
-| t | turn the group, to see who could follow | Enter | skip the rest, or go on once it's over |
-| f | forecast the next morning | | |
-| m | trace the mistakes | | |
-| r | replay the last morning | | |
+## A first visit
+Start with `tmp/main 9`. Mei, Noor and Otto, the teachers, wear white and stand by the pond. Each head points the way that its owner faces, and dotted lines show who copies whom. The chart on the right shows what each learner remembers of each move.
 
-`?` shows help, and `q` quits.
+**Watch a morning.** Press Space, and the group begins its routine. Colors run from green through yellow to orange as people get later. A blue `?` marks someone who is waiting, and a pink `!` someone who is making a mistake. When the group turns its back on the pond, the teachers are behind it, and the learners have to lead. Once the heading says "Morning 1, over", press Enter, and the words under the lawn begin:
 
-A morning or a replay that plays to its end stays on its last picture, headed "over", until you press Enter. Space does nothing there, and ← and → go back into it, paused.
+    That morning had 46 waits and 10 wrong moves. The routine is 0% learned.
 
-Between mornings or in a forecast, `u` sends the chosen teacher back to where they stood during the last morning, or before the first, to where they started. One press takes back all of their moves since then, and leaves the other teachers alone. If another teacher is standing on that spot, the teacher stays put, and the line above the lawn says who it is, so move that one first.
+**Trace a mistake.** Press `m` to see the most widespread of those mistakes, and the lines along which it spread:
 
-A head points the way that its owner faces, and the teachers wear white. Colors run from green through yellow to orange as people get later. A blue `?` is waiting, and a pink `!` is making a mistake. Dotted lines show who copies whom, and the chart shows what each learner remembers of each move.
+    Move 7: Lift the Sun instead of Carry Two Buckets
+    First made by Cleo on morning 1 → Gus → Hana
+    Made or remembered now by Ada, Bo, Cleo, Gus, Hana
 
-A trace shows the twelve learners, and no teachers. The maker, and everyone on its lines, face as they did when the move began, on the morning when they made or caught the mistake. If it gives someone several mornings, the latest counts, so an older line can seem to come from behind them.
+Press `r` to see it being made, and then Enter to leave the replay.
 
-In a trace, `r` replays the move in which the mistake was made on the last morning. If it's only remembered, and nobody made it then, the trace says "but not in the replay", and `r` does nothing. The same wrong move from another maker, or from another morning's slip, is a different mistake. The words under the replay are those of any replay, and needn't name the traced maker.
+**Move a teacher.** The words say "gate 0", since a new move would reach nobody while the group faces the gate. Press ↓ three times to take Mei to that side, and they change:
 
-To start, watch one morning, and see what happens when the group turns its back on the pond. Then send a teacher to the gate.
+    Learners that a new move would reach: pond 11, sunrise 8, gate 7, pines 7.
 
-## The forecast
-Between mornings, `f` shows the whole next morning as it would go if nobody made a new slip. Unlike the preview, it goes by what people remember, mistakes and all, and by who would miss a turn. The lawn shows one move as a still picture, with everyone facing as they would when it begins. The chart gives each of the learners' 156 moves a mark:
+Press Space to begin the second morning, and Enter to skip to its end. Fewer people had to wait:
 
-| Mark | | The learner |
-|-|-|-|
-| `▇` | known | is already sure of the move, and has it right |
-| `+` | helped | would do it right, but doesn't know it yet |
-| `?` | waiting | would have nothing to go by |
-| `!` | wrong | would make or copy a remembered mistake |
+    That morning had 35 waits and 13 wrong moves. The routine is 0% learned.
 
-The words below give the totals, what the chosen teacher's best spot would give, and who is lost at a turn. The best spot is the one that gives the most helped moves, with everyone else staying put.
+A move counts as learned once a learner is sure of it and has it right, which takes several mornings. Keep going, and try to teach everyone the whole routine.
 
-| In a forecast | |
+## The screens
+### During a morning
+| Key | What it does |
 |-|-|
-| `,` `.` | go to another move |
-| arrows, Tab | move a teacher, or pick another |
-| b | put the teacher on the best spot |
-| u | send the teacher back to where they stood during the last morning |
-| Space | begin the morning |
-| f, Enter, Escape | go back, leaving the teachers where they are |
+| Space | It pauses, or plays on. |
+| ← → | They go to another move. |
+| ↑ ↓ | They choose someone, tell their story and light the spots that they can see. |
+| + - | They change the speed. |
+| Enter | It skips the rest, or goes on once the morning is over. |
+
+A morning or a replay that plays to its end stays on its last picture until you press Enter. Space does nothing there, and ← and → go back into it, paused.
+
+### Between mornings
+The lawn is a preview of how a move would spread if no learner remembered it.
+
+| Key | What it does |
+|-|-|
+| Space | It begins the next morning. |
+| arrows | They move the chosen teacher. |
+| Tab | It chooses another teacher. |
+| u | It sends the chosen teacher back to where they stood during the last morning, or before the first, to where they started. If another teacher is there, the line above the lawn says who, so move that one first. |
+| t | It turns the group in the preview. |
+| f | It forecasts the next morning. |
+| m | It traces the mistakes. |
+| r | It replays the last morning. |
+
+### A forecast
+A forecast shows the next morning as it would go if nobody made a new slip. Unlike the preview, it goes by what people remember, mistakes and all, and by who would miss a turn. The lawn shows one move, and the chart gives each of the learners' 156 moves a mark:
+
+| Mark | Name | What it means |
+|-|-|-|
+| `▇` | known | The learner is already sure of the move, and has it right. |
+| `+` | helped | They would do it right, but don't know it yet. |
+| `?` | waiting | They would have nothing to go by. |
+| `!` | wrong | They would make or copy a remembered mistake. |
+
+A forecast counts as between mornings, so Space, the arrows, Tab and `u` work in it too. `,` and `.` go to another move. `b` puts the chosen teacher on the best spot, which is the one that gives the most helped moves with everyone else staying put. `f`, Enter or Escape closes the forecast, and leaves the teachers where they are.
+
+### A trace
+A trace shows the learners, without the teachers, and the path of one mistake. ← and → go to another mistake, and `m`, Enter or Escape closes the trace. The same wrong move from another maker, or from another morning's slip, is a different mistake.
+
+`r` replays the move in which the mistake was made on the last morning. If it's only remembered, and nobody made it then, the trace says "but not in the replay", and `r` does nothing.
+
+A trace has two limits:
+- After `r`, the lawn shows that very mistake, but the words are those of any replay, and needn't name its maker. They follow whoever was last chosen with ↑ or ↓, and a long list of makers can end in "…" first.
+- People face as they did on the latest morning that they made or caught the mistake, so an older line can seem to come from behind them.
 
 ## What's proved
 A learner's *model* is the person they copy. A teacher is *close* within two paces, or a knight's move. A *slip* is a new mistake, made by misreading a right model or misremembering a right move, and a morning's *luck* decides who slips.
@@ -81,10 +107,9 @@ In a forecast:
 - `b` moves only the chosen teacher, and afterward no free spot for them would give more helped moves.
 
 When a teacher is sent back with `u`:
-- Between mornings or in a forecast, the chosen teacher goes to where they stood during the last morning. Before the first morning, that's where they started.
+- Between mornings or in a forecast, the chosen teacher goes to where they stood during the last morning, or before the first, to where they started. Only beginning a morning changes that spot.
 - If someone else is on that spot, they're given as the reason, and nothing else changes. No reason is given for a teacher who goes back, or is back already.
 - Nothing changes during a morning, a replay or a trace.
-- Only beginning a morning changes the spot that they go back to.
 - Nobody else moves, and no memory, trace or morning's luck changes.
 - The same teacher stays chosen, and the preview keeps its facing. A forecast follows at once, and stays on the same move.
 
@@ -100,15 +125,15 @@ In what the screen is given to draw (the drawing itself is only tested):
 - `r` in a trace pauses the last morning while somebody is making that very mistake. If nobody made it that morning, nothing changes.
 
 ## What's only tested
-- Drawing the screen, and choosing which screen or which mistake to show. Tests read the cells of an 80 by 24 screen, to see who moves on each tick of a morning, which spots are lit, whom a trace picks out and joins, and which way their heads point. Others draw packed crowds at a range of sizes, to see that nobody is drawn over and that every line shows.
-- All of the words and numbers on the screen, except for saying that everyone knows the routine. So a mistake's history and a forecast's totals are proved right, but printing them is only tested.
-- With 16, 256 or more colors, that the legend's six differ, and that no dotted line is the color of the ground under it.
-- The other colors, the chart of memories, which pose or step a figure makes, which way the routine has people face in a trace, and the preview between mornings.
-- Which move a forecast opens on, who is lost at a turn, and how ties for the best spot are broken. The best spot is compared with a plain ranking of them all.
-- That each key does what the screen says, which keys take away the "can't go back" message, and that `u` and the other keys leave the park alone while the help is open. Every printable key, the arrows, Tab, Enter and Escape are tried on each screen, and the speeds are timed.
-- How far off the line of sight a body still blocks it. That's compared with a ruler for every three spots on the lawn.
-- How distance slows a learner down, and how likely a slip is.
-- Inventing the routine, where the learners stand, and what they remember at first, apart from its having no mistakes.
-- That a group left alone learns some mistakes, in 5 parks, and that a patient viewer can teach it the whole routine, in 20.
+- Drawing the screen is only tested, and so is choosing which screen or which mistake to show. Tests read the cells of an 80 by 24 screen, to see who moves on each tick, which spots are lit, whom a trace joins and which way heads point. Others draw packed crowds at a range of sizes, to see that nobody is drawn over and that every line shows.
+- So are the words and numbers on the screen, except for saying that everyone knows the routine. A mistake's history and a forecast's totals are proved right, but printing them isn't.
+- The colors are tested. With 16, 256 or more, the legend's six differ, and no dotted line is the color of the ground under it.
+- Tests cover the chart of memories, the pose or step that a figure makes, the way that the routine has people face in a trace, and the preview.
+- They also cover which move a forecast opens on, who is lost at a turn, and how ties for the best spot are broken.
+- Every printable key, the arrows, Tab, Enter and Escape are tried on each screen and in the help, to see what each does and which take away the "can't go back" message. The speeds are timed.
+- How far off the line of sight a body still blocks it is compared with a ruler, for every three spots on the lawn.
+- A few examples show how distance slows a learner down, and how likely a slip is.
+- Inventing the routine, placing the learners and giving them their first memories are tested. All that's proved of those memories is that they have no mistakes.
+- In 5 parks, a group that's left alone learns some mistakes, and in 20, a patient viewer teaches it the whole routine.
 
 The proofs don't rule out a crash or a hang. Indexes and arithmetic that the compiler couldn't prove safe are checked as the program runs.
