@@ -6,7 +6,7 @@ This is a park of tai chi learners in your terminal, for watching how a group le
     tmp/main        # a new routine and group
     tmp/main 9      # park 9, which always starts the same
 
-It looks best at 80 by 24 or larger, in a terminal with at least 16 colors. `?` shows the help, and `q` quits. Nothing is saved.
+It looks best at 80 by 24 or larger. Lateness and lit spots need a terminal with color, though 16 colors are enough. `?` shows the help, and `q` quits. Nothing is saved.
 
 ## A first visit
 Start with `tmp/main 9`. Mei, Noor and Otto, the teachers, wear white and stand by the pond. Each head points the way that its owner faces, and dotted lines show who copies whom. The chart on the right shows what each learner remembers of each move.
@@ -130,7 +130,7 @@ In what the screen is given to draw (the drawing itself is only tested):
 - The colors are tested. With 16, 256 or more, the legend's six differ, and no dotted line is the color of the ground under it.
 - Tests cover the chart of memories, the pose or step that a figure makes, the way that the routine has people face in a trace, and the preview.
 - They also cover which move a forecast opens on, who is lost at a turn, and how ties for the best spot are broken.
-- Every printable key, the arrows, Tab, Enter and Escape are tried on each screen and in the help, to see what each does and which take away the "can't go back" message. The speeds are timed.
+- Every printable key, the arrows, Tab, Enter and Escape are tried on each screen, to see what each does, which take away the "can't go back" message, and that none changes the park while the help is open. The speeds are timed.
 - How far off the line of sight a body still blocks it is compared with a ruler, for every three spots on the lawn.
 - A few examples show how distance slows a learner down, and how likely a slip is.
 - Inventing the routine, placing the learners and giving them their first memories are tested. All that's proved of those memories is that they have no mistakes.
