@@ -1,4 +1,4 @@
-// The screen between mornings, where the viewer moves the teachers.
+// The first of the two screens between mornings, which previews how a new move would spread.
 import ./app { App }
 import ./between_mornings { Binding }
 import ./chart { Chart }
